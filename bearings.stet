@@ -2,6 +2,6 @@
 
 pub module
 
-part angle
+part angle, arithmetic
 
 must not panic
