@@ -2,6 +2,6 @@
 
 pub module
 
-part angle, arithmetic
+part angle, arithmetic, working
 
 must not panic

@@ -1,0 +1,134 @@
+// The working of a sum or a difference, for teaching. Its carries are read from the packed addition
+// that gave the answer, so the lesson can't disagree with the result.
+
+part of bearings
+
+// The columns, in the order that they're worked.
+pub table Column | radix: Int {
+  tenths         | 10
+  seconds        | 60
+  minutes        | 60
+  degrees        | 360
+}
+
+pub type Operation = addition | subtraction
+
+// What one column holds. No column has a larger radix than the degrees.
+pub type Digit = Degrees
+
+// A sum or a difference, as it's set out on paper.
+pub type Working {
+  pub readonly operation: Operation,
+  pub readonly top: Angle,
+  pub readonly bottom: Angle,
+  pub readonly answer: Angle,
+  carries: u32,
+}
+  claim match @operation {
+    :addition => is_column_sum(@top, @bottom, @carries, @answer)
+    :subtraction => is_column_sum(@answer, @bottom, @carries, @top)
+  }
+
+// One column of a Working. In a subtraction each carry is a borrow: carry_in was lent to the column
+// on the right, and carry_out was borrowed from the left. For the degrees, that's a whole turn.
+pub data Step { top: Digit, bottom: Digit, carry_in: Bool, written: Digit, carry_out: Bool }
+
+// Adds as `plus` does, and keeps the carries.
+pub fn Angle.show_plus(self, other: Angle) -> Working {
+  claim result.operation == :addition and result.top == self and result.bottom == other
+  claim result.answer == @plus(other)
+  claim never allocates
+
+  Carried { angle, carries } = add_words(self, other)
+  Working { operation: :addition, top: self, bottom: other, answer: angle, carries }
+}
+
+// Subtracts as `minus` does, and keeps the borrows.
+pub fn Angle.show_minus(self, other: Angle) -> Working {
+  claim result.operation == :subtraction and result.top == self and result.bottom == other
+  claim result.answer == @minus(other)
+  claim never allocates
+
+  Carried { angle, carries } = subtract_words(self, other)
+  Working { operation: :subtraction, top: self, bottom: other, answer: angle, carries }
+}
+
+pub fn Working.step(self, column: Column) -> Step {
+  // The column balances, and what's written fits in it.
+  spec carried = Int(result.carry_out) * column.radix - Int(result.carry_in)
+
+  claim match @operation {
+    :addition => result.top + result.bottom == result.written + carried
+    :subtraction => result.top + carried - result.bottom == result.written
+  }
+
+  claim 0 <= result.written < column.radix
+  claim never allocates
+
+  (in_shift, out_shift) = match column {
+    :tenths => (0, seconds_shift)
+    :seconds => (seconds_shift, minutes_shift)
+    :minutes => (minutes_shift, degrees_shift)
+    :degrees => (degrees_shift, turn_shift)
+  }
+
+  Step {
+    top: @top.in_column(column),
+    bottom: @bottom.in_column(column),
+    carry_in: column != :tenths and ((@carries >> in_shift) & 1) == 1,
+    written: @answer.in_column(column),
+    carry_out: ((@carries >> out_shift) & 1) == 1,
+  }
+}
+
+fn Angle.in_column(self, column: Column) -> Digit {
+  match column {
+    :tenths => @tenths()
+    :seconds => @seconds()
+    :minutes => @minutes()
+    :degrees => @degrees()
+  }
+}
+
+// Prints the calculation in columns, and then a line that explains each one.
+Working is Shown {
+  fn text(self) -> Text {
+    sign = if @operation == :addition { "+" } else { "-" }
+    var text = "  {aligned(@top)}\n{sign} {aligned(@bottom)}\n= {aligned(@answer)}"
+    for column in Column.all {
+      step = @step(column)
+      words = match @operation {
+        :addition => explain_addition(step, column)
+        :subtraction => explain_subtraction(step, column)
+      }
+
+      text.add("\n{"{column.name}:".pad_end(8)} {words}")
+    }
+
+    text
+  }
+}
+
+fn aligned(angle: Angle) -> Text { "{angle}".pad_start(12) }
+
+fn explain_addition(step: Step, column: Column) -> Text {
+  var text = "{step.top} + {step.bottom}"
+  if step.carry_in { text.add(" + 1 carried") }
+  text.add(" = {step.top + step.bottom + Int(step.carry_in)}")
+  if step.carry_out {
+    text.add(", so write {step.written} and ")
+    text.add(if column == :degrees { "drop a whole turn" } else { "carry 1" })
+  }
+
+  text
+}
+
+fn explain_subtraction(step: Step, column: Column) -> Text {
+  var text = "{step.top}"
+  if step.carry_in { text.add(" - 1 lent") }
+  if step.carry_out {
+    text.add(" + {column.radix} {if column == :degrees { "for a whole turn" } else { "borrowed" }}")
+  }
+
+  text + " - {step.bottom} = {step.written}"
+}
