@@ -2,6 +2,6 @@
 
 pub module
 
-part angle, arithmetic, working
+part angle, arithmetic, working, reading
 
 must not panic

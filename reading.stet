@@ -1,0 +1,148 @@
+// Reads angles as people write them.
+
+part of bearings
+
+pub type ReadError =
+  | not_an_angle
+  | whole_turn_or_more
+  | sixty_minutes_or_more
+  | sixty_seconds_or_more
+  | finer_than_a_tenth
+
+ReadError is Shown {
+  fn text(self) -> Text {
+    match self {
+      :not_an_angle => "that isn't an angle in this notation"
+      :whole_turn_or_more => "an angle must be less than a whole turn"
+      :sixty_minutes_or_more => "the minutes must be less than sixty"
+      :sixty_seconds_or_more => "the seconds must be less than sixty"
+      :finer_than_a_tenth => "the seconds can't be finer than a tenth"
+    }
+  }
+}
+
+// Reads degrees, minutes and seconds, as in 47°38'52.7", 47-38-52.7, 47 38 52.7 or
+// 47 degrees 38 minutes. Parts may be left off the end, or anywhere if the others have their marks.
+pub fn Angle.parse(text: Str) -> Angle fails ReadError {
+  claim never allocates
+
+  var scanner = Scanner { rest: text.trim() }
+  angle = scanner.angle()
+  scanner.finish()
+  angle
+}
+
+// The marks that may follow a number. One that begins with another has to come before it.
+const unit_marks: [(Str, Column)] = [
+  ("°", :degrees),
+  ("º", :degrees),
+  ("degrees", :degrees),
+  ("degree", :degrees),
+  ("\"", :seconds),
+  ("''", :seconds),
+  ("\u{2033}", :seconds),
+  ("”", :seconds),
+  ("seconds", :seconds),
+  ("second", :seconds),
+  ("'", :minutes),
+  ("′", :minutes),
+  ("’", :minutes),
+  ("minutes", :minutes),
+  ("minute", :minutes),
+]
+
+const digit_set = ascii_set("0123456789")
+
+// The text that hasn't been read yet.
+type Scanner { rest: [u8] }
+
+// The digits on each side of a decimal point. Without a point, the fraction is empty.
+data Numeral { whole: [u8], fraction: [u8] }
+
+fn Scanner.angle(edit self) -> Angle fails ReadError {
+  var degrees: Degrees = 0, minutes: Minutes = 0, seconds: Seconds = 0, tenths: Tenths = 0
+  var next = Column.degrees, may_skip = true
+  for _ in 0..3 {
+    number = @numeral()
+    mark = @unit_mark()
+    column = mark else next
+    if Int(column) > Int(next) or (column != next and not may_skip) { fail ReadError.not_an_angle }
+
+    // 45.30 is 45°18' to some people, and 45°30' to a calculator, so only seconds have a fraction.
+    if column != :seconds and not number.fraction.is_empty() { fail ReadError.not_an_angle }
+
+    match column {
+      :degrees => {
+        degrees = number.whole_below(360) else fail ReadError.whole_turn_or_more
+        next = :minutes
+      }
+      :minutes => {
+        minutes = number.whole_below(60) else fail ReadError.sixty_minutes_or_more
+        next = :seconds
+      }
+      else => {
+        seconds = number.whole_below(60) else fail ReadError.sixty_seconds_or_more
+        tenths = number.exact_tenths() else fail ReadError.finer_than_a_tenth
+        break
+      }
+    }
+
+    // In 12 15", the 12 could be degrees or minutes.
+    may_skip = mark is not none
+    has_separator = if mark is none { @accept("-") or @accept(":") } else { @accept(",") }
+    @skip_blanks()
+    if not has_separator and not (@rest.first() is some(byte) and byte.is_digit()) { break }
+  }
+
+  Angle(degrees, minutes, seconds, tenths)
+}
+
+fn Scanner.numeral(edit self) -> Numeral fails ReadError {
+  whole = @digits()
+  fraction = if @accept(".") { @digits() } else { whole[..0] }
+  Numeral { whole, fraction }
+}
+
+fn Scanner.digits(edit self) -> [u8] fails ReadError {
+  end = @rest.skip(0, digit_set)
+  if end == 0 { fail ReadError.not_an_angle }
+  digits = @rest[..end]
+  @rest = @rest[end..]
+  digits
+}
+
+fn Scanner.unit_mark(edit self) -> Column? {
+  @skip_blanks()
+  for (mark, column) in unit_marks {
+    if @accept(mark) { return column }
+  }
+
+  none
+}
+
+// Moves past the word if it comes next, in either case.
+fn Scanner.accept(edit self, word: Str) -> Bool {
+  if word.size > @rest.size or not @rest[..word.size].equals_no_case_ascii(word) { return false }
+  @rest = @rest[word.size..]
+  true
+}
+
+fn Scanner.skip_blanks(edit self) { @rest = @rest.trim_start() }
+
+fn Scanner.finish(self) fails ReadError {
+  if not @rest.is_empty() { fail ReadError.not_an_angle }
+}
+
+fn Numeral.whole_below(self, limit: Int) -> Int? {
+  claim if result is some(n) { 0 <= n < limit }
+
+  n = try @whole.parse_digits(10)
+  if n < limit { n } else { none }
+}
+
+// The first digit of the fraction, or none if rounding off the rest would lose something.
+fn Numeral.exact_tenths(self) -> Tenths? {
+  first = @fraction.first() else return 0
+  if @fraction[1..].any(digit => digit != '0') { return none }
+  Tenths.of(try first.to_digit(10))
+}
