@@ -2,6 +2,6 @@
 
 pub module
 
-part angle, arithmetic, working, reading
+part angle, arithmetic, working, reading, quadrant
 
 must not panic

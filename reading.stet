@@ -8,6 +8,8 @@ pub type ReadError =
   | sixty_minutes_or_more
   | sixty_seconds_or_more
   | finer_than_a_tenth
+  | not_a_bearing
+  | past_ninety_degrees
 
 ReadError is Shown {
   fn text(self) -> Text {
@@ -17,6 +19,8 @@ ReadError is Shown {
       :sixty_minutes_or_more => "the minutes must be less than sixty"
       :sixty_seconds_or_more => "the seconds must be less than sixty"
       :finer_than_a_tenth => "the seconds can't be finer than a tenth"
+      :not_a_bearing => "a bearing must begin with north or south, and end with east or west"
+      :past_ninety_degrees => "a bearing's angle can't be more than ninety degrees"
     }
   }
 }
