@@ -2,6 +2,6 @@
 
 pub module
 
-part angle, arithmetic, working, reading, quadrant
+part angle, arithmetic, working, reading, quadrant, notation
 
 must not panic

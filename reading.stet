@@ -61,7 +61,8 @@ const digit_set = ascii_set("0123456789")
 type Scanner { rest: [u8] }
 
 // The digits on each side of a decimal point. Without a point, the fraction is empty.
-data Numeral { whole: [u8], fraction: [u8] }
+type Numeral { whole: [u8], fraction: [u8] }
+  claim every byte in @fraction { byte.is_digit() }
 
 fn Scanner.angle(edit self) -> Angle fails ReadError {
   var degrees: Degrees = 0, minutes: Minutes = 0, seconds: Seconds = 0, tenths: Tenths = 0
@@ -108,6 +109,10 @@ fn Scanner.numeral(edit self) -> Numeral fails ReadError {
 }
 
 fn Scanner.digits(edit self) -> [u8] fails ReadError {
+  claim if succeeds {
+    every byte in result { byte.is_digit() }
+  }
+
   end = @rest.skip(0, digit_set)
   if end == 0 { fail ReadError.not_an_angle }
   digits = @rest[..end]

@@ -1,0 +1,90 @@
+// Converts a direction between the ways of writing it. All the arithmetic is in whole numbers.
+
+part of bearings
+
+pub type Notation =
+  | azimuth          // 133°25'12.2"
+  | south_azimuth    // 313°25'12.2"
+  | quadrant         // S 46°34'47.8" E
+  | words            // South 46 degrees 34 minutes 47.8 seconds East
+  | decimal_degrees  // 133.42006°
+  | gons             // 148.24451 gon, of 400 to the turn
+  | mils             // 2371.9121 mil, of 6400 to the turn
+
+// Each unit is a whole number of tenths of a second, and is printed with the fewest places that
+// tell every two angles apart.
+table Unit | per_turn: Int | places: Int | symbol: Str {
+  degree   | 360           | 5           | "°"
+  gon      | 400           | 5           | " gon"
+  mil      | 6400          | 4           | " mil"
+}
+
+// Writes this direction so that Angle.parse_in reads it back exactly.
+pub fn Angle.text_in(self, notation: Notation) -> Text {
+  match notation {
+    :azimuth => "{self}"
+    :south_azimuth => "{@reversed()}"
+    :quadrant => "{@bearing()}"
+    :words => @bearing().in_words()
+    :decimal_degrees => decimal_text(self, :degree)
+    :gons => decimal_text(self, :gon)
+    :mils => decimal_text(self, :mil)
+  }
+}
+
+// Reads a direction, and returns its azimuth from north. A decimal may have any number of places,
+// and is rounded once, to the nearest tenth of a second. A tie goes to the even tenth.
+pub fn Angle.parse_in(text: Str, notation: Notation) -> Angle fails ReadError {
+  claim never allocates
+
+  match notation {
+    :azimuth => Angle.parse(text)
+    :south_azimuth => Angle.parse(text).reversed()
+    :quadrant | :words => Bearing.parse(text).azimuth()
+    :decimal_degrees => parse_decimal(text, :degree)
+    :gons => parse_decimal(text, :gon)
+    :mils => parse_decimal(text, :mil)
+  }
+}
+
+fn decimal_text(angle: Angle, unit: Unit) -> Text {
+  scale = 10.pow(unit.places)
+  rounded = (angle.in_tenths() * unit.per_turn * scale + tenths_per_turn / 2) / tenths_per_turn
+  "{rounded / scale}.{(rounded % scale).zero_pad(unit.places)}{unit.symbol}"
+}
+
+fn parse_decimal(text: Str, unit: Unit) -> Angle fails ReadError {
+  var scanner = Scanner { rest: text.trim() }
+  number = scanner.numeral()
+  scanner.skip_blanks()
+  if scanner.accept(unit.symbol.trim()) and unit != :degree { _ = scanner.accept("s") }
+  scanner.finish()
+
+  whole = number.whole_below(unit.per_turn) else fail ReadError.whole_turn_or_more
+  unit_tenths = tenths_per_turn / unit.per_turn
+  count = rounded_product(whole, number.fraction, unit_tenths)
+
+  // A direction just short of a whole turn rounds to north.
+  Angle.from_tenths(count % tenths_per_turn)
+}
+
+// Multiplies a decimal by a factor, and rounds half to even. This is long multiplication from the
+// last digit, so it's exact however many digits there are.
+fn rounded_product(whole: Int, fraction: [u8], factor: Int) -> Int {
+  require 0 <= whole <= tenths_per_turn, 0 < factor <= tenths_per_turn
+  proved require every byte in fraction { byte.is_digit() }
+  claim result >= 0
+
+  var carry = 0, first_place = 0, has_more = false
+  for byte in reverse fraction {
+    invariant 0 <= carry < factor
+
+    has_more = has_more or first_place != 0
+    product = Int(byte - '0') * factor + carry
+    (carry, first_place) = (product / 10, product % 10)
+  }
+
+  down = whole * factor + carry
+  rounds_up = first_place > 5 or (first_place == 5 and (has_more or down % 2 == 1))
+  down + Int(rounds_up)
+}

@@ -1,0 +1,58 @@
+test "one direction in every notation" {
+  (notation, text) = each(
+    (Notation.azimuth, `133°25'12.2"`),
+    (Notation.south_azimuth, `313°25'12.2"`),
+    (Notation.quadrant, `S 46°34'47.8" E`),
+    (Notation.words, "South 46 degrees 34 minutes 47.8 seconds East"),
+    (Notation.decimal_degrees, "133.42006°"),
+    (Notation.gons, "148.24451 gon"),
+    (Notation.mils, "2371.9121 mil"),
+  )
+
+  expect Angle(133, 25, 12, 2).text_in(notation) == text
+  expect Angle.parse_in(text, notation) == Angle(133, 25, 12, 2)
+}
+
+expect Angle.parse_in(each("100", "100gon", "100 Gons"), :gons) == Angle(90)
+expect Angle.parse_in("4800 mils", :mils) == Angle(270)
+expect Angle(359, 59, 59, 9).text_in(:decimal_degrees) == "359.99997°"
+
+test "rounding carries, and never leaves sixty seconds" {
+  expect "{Angle.parse_in("29.999999", :decimal_degrees)}" == `30°00'00.0"`
+  expect "{Angle.parse_in("29.4999999", :decimal_degrees)}" == `29°30'00.0"`
+  expect "{Angle.parse_in("359.999999", :decimal_degrees)}" == `0°00'00.0"`
+}
+
+test "a tie goes to the even tenth, and any later digit breaks it" {
+  // These are 4.5 and 13.5 tenths of a second.
+  expect Angle.parse_in("0.000125", :decimal_degrees).in_tenths() == 4
+  expect Angle.parse_in("0.000375", :decimal_degrees).in_tenths() == 14
+  expect Angle.parse_in("0.000125{"0".repeat(50)}1", :decimal_degrees).in_tenths() == 5
+  expect Angle.parse_in("0.000374{"9".repeat(50)}", :decimal_degrees).in_tenths() == 13
+}
+
+type Billionths = Int where 0 <= it < 1_000_000_000
+
+test "a decimal is read as exact division rounds it" (whole: Degrees, fraction: Billionths) {
+  (notation, per_turn) = each((Notation.decimal_degrees, 360), (:gons, 400), (:mils, 6400))
+  nearest =
+    (whole * 1_000_000_000 + fraction).mul_div(12_960_000, per_turn * 1_000_000_000, :half_even)
+  angle = Angle.parse_in("{whole}.{fraction.zero_pad(9)}", notation)
+  expect some(angle.in_tenths()) == nearest.map(count => count % 12_960_000)
+}
+
+test "what isn't a decimal of this unit is refused" {
+  expect Angle.parse_in(
+    each("", "-1", "1e2", "1.", "1,5", "1 gon", "1°30'"),
+    :decimal_degrees,
+  ) fails :not_an_angle
+
+  expect Angle.parse_in("360", :decimal_degrees) fails :whole_turn_or_more
+  expect Angle.parse_in("400.0", :gons) fails :whole_turn_or_more
+  expect Angle.parse_in("6400", :mils) fails :whole_turn_or_more
+}
+
+test "every notation reads back the same" (count: AngleInTenths, notation: Notation) {
+  angle = Angle.from_tenths(count)
+  expect Angle.parse_in(angle.text_in(notation), notation) == angle
+}
