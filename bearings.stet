@@ -2,6 +2,6 @@
 
 pub module
 
-part angle, arithmetic, working, reading, quadrant, notation
+part angle, arithmetic, working, reading, quadrant, notation, arc
 
 must not panic
