@@ -120,8 +120,15 @@ Angle is Shown {
   fn text(self) -> Text {
     claim ends_under_sixty(result.bytes)
 
-    "{@degrees()}°{@minutes().zero_pad(2)}'{@seconds().zero_pad(2)}.{@tenths()}\""
+    "{@degrees()}°{@sixtieths_text()}"
   }
+}
+
+// What's printed after the degrees.
+fn Angle.sixtieths_text(self) -> Text {
+  claim ends_under_sixty(result.bytes)
+
+  "{@minutes().zero_pad(2)}'{@seconds().zero_pad(2)}.{@tenths()}\""
 }
 
 // Whether the text ends in MM'SS.T", where MM and SS each begin with a digit from 0 to 5.

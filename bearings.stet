@@ -2,6 +2,6 @@
 
 pub module
 
-part angle, arithmetic, working, reading, quadrant, notation, arc
+part angle, arithmetic, working, reading, quadrant, notation, arc, sweep
 
 must not panic
