@@ -1,0 +1,92 @@
+// How far a loop of measured corners is from closing, and each corner's share of the correction.
+
+part of bearings
+
+// Which side of the loop its corners were measured on.
+pub type Side = interior | exterior
+
+pub type LoopError = | too_few_corners
+
+LoopError is Shown {
+  fn text(self) -> Text {
+    match self {
+      :too_few_corners => "a loop needs at least three corners"
+    }
+  }
+}
+
+// The angle check of a loop: what its corners add up to, and what they should.
+pub type Closing {
+  pub readonly corner_count: Size,
+  pub readonly measured: Sweep,
+  pub readonly required: Sweep,
+}
+  claim 3 <= @corner_count <= max_angles
+  claim 0 <= @measured.in_tenths <= @corner_count * tenths_per_turn
+  claim 0 <= @required.in_tenths <= @corner_count * tenths_per_turn
+
+Closing is Equal
+
+// Checks a loop, and changes nothing.
+pub fn Closing.of(corners: [Angle], side: Side) -> Closing fails LoopError {
+  require corners.size <= max_angles
+  claim if corners.size < 3 { fails :too_few_corners } else { succeeds }
+  claim if succeeds {
+    result.corner_count == corners.size
+      and result.measured.in_tenths == tenths_in(corners)
+      and result.required.in_tenths == required_tenths(corners.size, side)
+  }
+
+  claim never allocates
+
+  if corners.size < 3 { fail :too_few_corners }
+  half_turns = match side {
+    :interior => corners.size - 2
+    :exterior => corners.size + 2
+  }
+
+  required = Sweep { in_tenths: half_turns * (tenths_per_turn / 2) }
+  Closing { corner_count: corners.size, measured: Sweep.total(corners), required }
+}
+
+// A walk around a loop turns through 360°, and each corner is 180° less or more its share of that.
+pub spec fn required_tenths(corner_count: Int, side: Side) -> Int {
+  degrees = corner_count * 180 + if side == :interior { -360 } else { 360 }
+  degrees * 60 * 60 * 10
+}
+
+// The closing error, which is positive if the corners add up to too much.
+pub fn Closing.misclosure(self) -> Sweep {
+  claim never allocates
+
+  Sweep { in_tenths: @measured.in_tenths - @required.in_tenths }
+}
+
+// What to add to a corner, counting from 0. Each gets an equal share of the misclosure, with the
+// opposite sign, and the tenths that are left over go to the first corners, one each.
+pub fn Closing.correction(self, corner: Int) -> Sweep {
+  require 0 <= corner < @corner_count
+  claim never allocates
+
+  shares = @shares()
+  if corner < shares.larger_count { shares.larger } else { shares.smaller }
+}
+
+// The first larger_count corners get the larger correction, and the rest get the smaller.
+data Shares { larger_count: Size, larger: Sweep, smaller: Sweep }
+
+fn Closing.shares(self) -> Shares {
+  claim result.larger_count < @corner_count
+  claim (result.larger.in_tenths - result.smaller.in_tenths).abs() <= 1
+  claim result.larger_count * result.larger.in_tenths
+      + (@corner_count - result.larger_count) * result.smaller.in_tenths
+    == -@misclosure().in_tenths
+
+  owed = -@misclosure().in_tenths
+  share = owed / @corner_count
+  Shares {
+    larger_count: (owed % @corner_count).abs(),
+    larger: Sweep { in_tenths: share + owed.sign() },
+    smaller: Sweep { in_tenths: share },
+  }
+}
