@@ -5,12 +5,17 @@ part of bearings
 // Which side of the loop its corners were measured on.
 pub type Side = interior | exterior
 
-pub type LoopError = | too_few_corners
+pub type LoopError =
+  | too_few_corners
+  | outside_tolerance(Sweep)   // The misclosure.
+  | corner_out_of_range(Size)  // The first corner that its correction would push past 0° or 360°.
 
 LoopError is Shown {
   fn text(self) -> Text {
     match self {
       :too_few_corners => "a loop needs at least three corners"
+      :outside_tolerance(misclosure) => "the misclosure of {misclosure} is outside the tolerance"
+      :corner_out_of_range(at) => "correcting corner {at + 1} would take it past 0° or 360°"
     }
   }
 }

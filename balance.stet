@@ -1,0 +1,104 @@
+// Spreads a loop's closing error over its corners.
+
+part of bearings
+
+// Corrects the corners in place, so that they add up to the loop's required total. The result
+// describes the loop as it was measured, and has each correction. A misclosure that's exactly the
+// tolerance is accepted. If the loop is refused, no corner is changed.
+pub fn balance(edit corners: [Angle], side: Side, tolerance: Angle) -> Closing fails LoopError {
+  require corners.size <= max_angles
+  spec measured = old corners
+  spec error = tenths_in(measured) - required_tenths(corners.size, side)
+
+  // The loop closes exactly, and the error is shared as evenly as it can be.
+  claim if succeeds { tenths_in(corners) == required_tenths(corners.size, side) }
+  claim if succeeds {
+    every i in 0..corners.size {
+      every j in 0..corners.size {
+        moved(measured, corners, i) - moved(measured, corners, j) <= 1
+      }
+    }
+  }
+
+  // What's reported is what was done.
+  claim if succeeds {
+    result.corner_count == corners.size
+      and result.misclosure().in_tenths == error
+      and every i in 0..corners.size {
+        moved(measured, corners, i) == result.correction(i).in_tenths
+      }
+  }
+
+  // No corner is moved the wrong way, or by more than the whole error.
+  claim every i in 0..corners.size {
+    min(-error, 0) <= moved(measured, corners, i) <= max(-error, 0)
+  }
+
+  // A bad loop is refused, and a good one isn't unless a corner is very near 0° or 360°.
+  claim if corners.size < 3 { fails :too_few_corners }
+  claim if corners.size >= 3 and error.abs() > tolerance.in_tenths() { fails :outside_tolerance(_) }
+  claim if corners.size >= 3
+      and error.abs() <= tolerance.in_tenths()
+      and every corner in measured { 0 <= corner.in_tenths() - error < tenths_per_turn } {
+    succeeds
+  }
+
+  claim if fails { corners == measured }
+  claim never allocates
+
+  closing = Closing.of(corners, side)
+  misclosure = closing.misclosure()
+  if misclosure.in_tenths.abs() > tolerance.in_tenths() { fail :outside_tolerance(misclosure) }
+
+  // A corner that wrapped around through north would put the total out by a whole turn.
+  Shares { larger_count, larger, smaller } = closing.shares()
+  if first_to_wrap(corners[..larger_count], larger) is some(at) { fail :corner_out_of_range(at) }
+  if first_to_wrap(corners[larger_count..], smaller) is some(at) {
+    fail :corner_out_of_range(larger_count + at)
+  }
+
+  proof total_splits(corners, larger_count)
+  correct_each(edit corners[..larger_count], larger)
+  correct_each(edit corners[larger_count..], smaller)
+  proof total_splits(corners, larger_count)
+  closing
+}
+
+proof fn total_splits(angles: [Angle], at: Int) {
+  require 0 <= at <= angles.size
+  claim tenths_in(angles) == tenths_in(angles[..at]) + tenths_in(angles[at..])
+}
+
+spec fn moved(before: [Angle], after: [Angle], corner: Int) -> Int {
+  after[corner].in_tenths() - before[corner].in_tenths()
+}
+
+spec fn stays_in_range(corner: Angle, correction: Sweep) -> Bool {
+  0 <= corner.in_tenths() + correction.in_tenths < tenths_per_turn
+}
+
+fn first_to_wrap(corners: [Angle], correction: Sweep) -> Size? {
+  require -tenths_per_turn <= correction.in_tenths <= tenths_per_turn
+  claim (result is none) == every corner in corners { stays_in_range(corner, correction) }
+  claim if result is some(at) {
+    at < corners.size and not stays_in_range(corners[at], correction)
+  }
+
+  corners.find_where(corner => not 0 <= corner.in_tenths() + correction.in_tenths < tenths_per_turn)
+}
+
+simd fn correct_each(edit corners: [Angle], correction: Sweep) {
+  proved require every corner in corners { stays_in_range(corner, correction) }
+  claim every i in 0..corners.size { moved(old corners, corners, i) == correction.in_tenths }
+  claim tenths_in(corners) == tenths_in(old corners) + corners.size * correction.in_tenths
+
+  // Adding a negative correction's wrapped angle subtracts it, so one loop serves both signs.
+  step = correction.wrapped()
+  for at in 0..corners.size {
+    invariant every i in 0..at { moved(old corners, corners, i) == correction.in_tenths }
+    invariant every i in at..corners.size { corners[i] == (old corners)[i] }
+    invariant tenths_in(corners) == tenths_in(old corners) + at * correction.in_tenths
+
+    corners[at] = corners[at].plus(step)
+  }
+}
