@@ -106,7 +106,27 @@ pub fn Angle.in_tenths(self) -> AngleInTenths {
   claim result == @degrees() * 36_000 + @minutes() * 600 + @seconds() * 10 + @tenths()
   claim never allocates
 
-  ((@degrees() * 60 + @minutes()) * 60 + @seconds()) * 10 + @tenths()
+  Int(@tenths_u32())
+}
+
+// This stays in 32 bits and needs no guards, so a loop that calls it fills its vector lanes.
+inline fn Angle.tenths_u32(self) -> u32 {
+  claim result == @degrees() * 36_000 + @minutes() * 600 + @seconds() * 10 + @tenths()
+
+  fields = @unbiased()
+  ((fields >> degrees_shift) & 511) * tenths_per_degree
+    + ((fields >> minutes_shift) & 63) * tenths_per_minute
+    + ((fields >> seconds_shift) & 63) * tenths_per_second
+    + (fields & 63)
+}
+
+// The fields' plain values. This never wraps, and a plain `-` would leave a guard in hot loops.
+inline fn Angle.unbiased(self) -> u32 {
+  claim result == @word - bias
+  claim result >> degrees_shift == @degrees() and ((result >> minutes_shift) & 63) == @minutes()
+  claim ((result >> seconds_shift) & 63) == @seconds() and (result & 63) == @tenths()
+
+  @word -% bias
 }
 
 // Comparing two angles compares their sizes.

@@ -13,7 +13,7 @@ pub fn Arc.new(from: Angle, to: Angle) -> Arc { Arc { from, to } }
 
 // The angle that's turned from one end to the other.
 pub fn Arc.width(self) -> Angle {
-  claim @from.plus(result) == @to
+  claim (@from.in_tenths() + result.in_tenths()) % tenths_per_turn == @to.in_tenths()
   claim never allocates
 
   @to.minus(@from)

@@ -39,8 +39,8 @@ inline fn add_words(a: Angle, b: Angle) -> Carried {
   claim is_column_sum(a, b, result.carries, result.angle)
 
   // The sum must have the bias just once, so it's taken off one side.
-  unbiased = b.word - bias
-  sum = a.word + unbiased
+  unbiased = b.unbiased()
+  sum = a.word +% unbiased
 
   // A bit of the sum differs from the xor of its inputs exactly where a carry came in.
   carries = (sum ^ a.word ^ unbiased) & carry_bits

@@ -78,13 +78,22 @@ spec fn stays_in_range(corner: Angle, correction: Sweep) -> Bool {
 }
 
 fn first_to_wrap(corners: [Angle], correction: Sweep) -> Size? {
-  require -tenths_per_turn <= correction.in_tenths <= tenths_per_turn
+  require -tenths_per_turn < correction.in_tenths < tenths_per_turn
   claim (result is none) == every corner in corners { stays_in_range(corner, correction) }
   claim if result is some(at) {
     at < corners.size and not stays_in_range(corners[at], correction)
   }
 
-  corners.find_where(corner => not 0 <= corner.in_tenths() + correction.in_tenths < tenths_per_turn)
+  lowest = Angle.from_tenths(max(-correction.in_tenths, 0))
+  highest = Angle.from_tenths(tenths_per_turn - 1 - max(correction.in_tenths, 0))
+  prove every corner in corners {
+    (corner < lowest or corner > highest) != stays_in_range(corner, correction)
+  } by {
+    order_is_by_size(corner, lowest)
+    order_is_by_size(highest, corner)
+  }
+
+  corners.find_where(corner => corner < lowest or corner > highest)
 }
 
 simd fn correct_each(edit corners: [Angle], correction: Sweep) {

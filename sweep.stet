@@ -21,7 +21,7 @@ pub simd fn Sweep.total(angles: [Angle]) -> Sweep {
   for at, angle in angles {
     invariant sum == tenths_in(angles[..at]) and 0 <= sum <= at * tenths_per_turn
 
-    sum += angle.in_tenths()
+    sum = sum +% Int(angle.tenths_u32())  // The invariant shows that this never wraps.
   }
 
   Sweep { in_tenths: sum }
