@@ -1,0 +1,12 @@
+import system { FakeLog, FakeStdout }
+
+test "the practice page balances its loop, and refuses it under a tighter tolerance" {
+  var stdout = FakeStdout.new()
+  code = with Console = edit stdout, Log = FakeLog.new() { main() }
+  page = stdout.out.utf8_lossy()
+  expect code == 0
+  expect page.lines().has(`= 133°25'12.2"`)
+  expect page.lines().has(`In sight            355°15'00.0" to 25°30'00.0"`)
+  expect page.lines().has(`5       130°05'51.2"   -0°00'02.2"  130°05'49.0"`)
+  expect page.lines().last() == `Refused: the misclosure of 0°00'11.2" is outside the tolerance`
+}
