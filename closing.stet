@@ -7,8 +7,9 @@ pub type Side = interior | exterior
 
 pub type LoopError =
   | too_few_corners
-  | outside_tolerance(Sweep)   // The misclosure.
-  | corner_out_of_range(Size)  // The first corner that its correction would push past 0° or 360°.
+  | outside_tolerance(Sweep)  // The misclosure.
+  // The index of the first corner that would be pushed past 0° or 360°.
+  | corner_out_of_range(Size)
 
 LoopError is Shown {
   fn text(self) -> Text {

@@ -81,6 +81,27 @@ pub fn Working.step(self, column: Column) -> Step {
   }
 }
 
+// The steps are about the angles' own parts, and each takes up the carry of the one before.
+pub proof fn steps_join_up(working: Working) {
+  spec tenths = working.step(:tenths)
+  spec seconds = working.step(:seconds)
+  spec minutes = working.step(:minutes)
+  spec degrees = working.step(:degrees)
+
+  claim has_parts(working.top, degrees.top, minutes.top, seconds.top, tenths.top)
+  claim has_parts(working.bottom, degrees.bottom, minutes.bottom, seconds.bottom, tenths.bottom)
+  claim has_parts(working.answer, degrees.written, minutes.written, seconds.written, tenths.written)
+  claim not tenths.carry_in and seconds.carry_in == tenths.carry_out
+  claim minutes.carry_in == seconds.carry_out and degrees.carry_in == minutes.carry_out
+}
+
+spec fn has_parts(angle: Angle, degrees: Int, minutes: Int, seconds: Int, tenths: Int) -> Bool {
+  angle.degrees() == degrees
+    and angle.minutes() == minutes
+    and angle.seconds() == seconds
+    and angle.tenths() == tenths
+}
+
 fn Angle.in_column(self, column: Column) -> Digit {
   match column {
     :tenths => @tenths()
