@@ -57,10 +57,11 @@ pub fn balance(edit corners: [Angle], side: Side, tolerance: Angle) -> Closing f
     fail :corner_out_of_range(larger_count + at)
   }
 
+  // The loop's total is that of its two runs of corners.
   proof total_splits(corners, larger_count)
   correct_each(edit corners[..larger_count], larger)
   correct_each(edit corners[larger_count..], smaller)
-  proof total_splits(corners, larger_count)
+  proof total_splits(corners, larger_count)  // The same split, of the corrected corners.
   closing
 }
 

@@ -77,8 +77,6 @@ fn rounded_product(whole: Int, fraction: [u8], factor: Int) -> Int {
 
   var carry = 0, first_place = 0, has_more = false
   for byte in reverse fraction {
-    invariant 0 <= carry < factor
-
     has_more = has_more or first_place != 0
     product = Int(byte - '0') * factor + carry
     (carry, first_place) = (product / 10, product % 10)

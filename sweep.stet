@@ -19,9 +19,10 @@ pub simd fn Sweep.total(angles: [Angle]) -> Sweep {
 
   var sum = 0
   for at, angle in angles {
+    // This is why the sum can do without an overflow guard, which would slow the vector loop.
     invariant sum == tenths_in(angles[..at]) and 0 <= sum <= at * tenths_per_turn
 
-    sum = sum +% Int(angle.tenths_u32())  // The invariant shows that this never wraps.
+    sum = sum +% Int(angle.tenths_u32())
   }
 
   Sweep { in_tenths: sum }
