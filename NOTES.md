@@ -13,3 +13,14 @@
 5. My adjusted corners add up exactly to the loop's required total, and their corrections differ by at most a tenth of a second.
 6. A loop outside my tolerance is refused, and a refusal leaves my measurements as they were.
 7. Ordinary arithmetic allocates nothing.
+
+## Other rules that a user would notice
+- A misclosure that's exactly the tolerance is accepted. The tolerance is for the whole loop, and not for each corner.
+- A misclosure is the measured total less the required one, and isn't wrapped, so a loop that's out by a whole turn is refused.
+- A loop is refused if a corner's correction would take it below 0° or up to 360°. No other way of sharing the error is tried. The error holds the corner's index from 0, and its message counts from 1.
+- Sixty minutes, sixty seconds and 360° are refused on input, and not carried. So are seconds that are finer than a tenth.
+- In degrees, minutes and seconds, only the seconds may have a fraction, since 45.30 has two common meanings. A bare number is degrees, so a tolerance in seconds needs its mark, as in `30"`.
+- Decimal degrees, gons and mils (6400 to the turn) are rounded to the nearest tenth of a second, with a tie going to the even tenth. One that rounds up to a whole turn is north.
+- The cardinal points are printed as N 0° E, N 90° E, S 0° E and N 90° W, and are read from either side.
+- An arc whose ends are equal is one direction, and not the whole circle. Arcs that only touch overlap in that one direction.
+- A working shows a column's total before it's carried, as in "59 + 1 = 60, so write 0 and carry 1". That's a bare number, and is never printed as an angle.
