@@ -138,6 +138,7 @@ pub proof fn order_is_by_size(a: Angle, b: Angle) {
 // Prints as 7°05'09.3".
 Angle is Shown {
   fn text(self) -> Text {
+    claim result.bytes == in_marks(@in_tenths())
     claim ends_under_sixty(result.bytes)
 
     "{@degrees()}°{@sixtieths_text()}"
@@ -146,9 +147,22 @@ Angle is Shown {
 
 // What's printed after the degrees.
 fn Angle.sixtieths_text(self) -> Text {
+  claim result.bytes == sixtieths_in_marks(@in_tenths())
   claim ends_under_sixty(result.bytes)
 
   "{@minutes().zero_pad(2)}'{@seconds().zero_pad(2)}.{@tenths()}\""
+}
+
+// How a count of tenths is written. It's worked out by division, and not from the packed fields.
+pub spec fn in_marks(count: Int) -> [u8] {
+  sign = if count < 0 { "-" } else { "" }
+  "{sign}{count.abs() / 36_000}°" + sixtieths_in_marks(count.abs())
+}
+
+spec fn sixtieths_in_marks(count: Int) -> [u8] {
+  minutes = count / 600 % 60
+  seconds = count / 10 % 60
+  "{minutes / 10}{minutes % 10}'{seconds / 10}{seconds % 10}.{count % 10}\""
 }
 
 // Whether the text ends in MM'SS.T", where MM and SS each begin with a digit from 0 to 5.

@@ -78,7 +78,11 @@ pub proof fn intersect_is_symmetric(a: Arc, b: Arc) { claim a.intersect(b) == b.
 
 // Prints as 350°00'00.0" to 10°00'00.0".
 Arc is Shown {
-  fn text(self) -> Text { "{@from} to {@to}" }
+  fn text(self) -> Text {
+    claim result.bytes == in_marks(@from.in_tenths()) + " to " + in_marks(@to.in_tenths())
+
+    "{@from} to {@to}"
+  }
 }
 
 Overlap is Shown {

@@ -40,6 +40,7 @@ pub fn Sweep.wrapped(self) -> Angle {
 
 Sweep is Shown {
   fn text(self) -> Text {
+    claim result.bytes == in_marks(@in_tenths)
     claim ends_under_sixty(result.bytes)
 
     sign = if @in_tenths < 0 { "-" } else { "" }
