@@ -29,6 +29,12 @@ test "a bearing is read however it's written" {
 expect Angle(133, 25, 12, 2).bearing().in_words() == "South 46 degrees 34 minutes 47.8 seconds East"
 expect Angle(358, 59).bearing().in_words() == "North 1 degree 1 minute 0.0 seconds West"
 
+test "a bearing just short of a whole degree isn't rounded up to sixty" {
+  bearing = Angle(269, 59, 59, 9).bearing()
+  expect "{bearing}" == `S 89°59'59.9" W`
+  expect bearing.in_words() == "South 89 degrees 59 minutes 59.9 seconds West"
+}
+
 test "what isn't a bearing is refused" {
   expect Bearing.parse(each("", "45", "E 45 N", "N 45", "N 45 S", "N 45 EW")) fails :not_a_bearing
   expect Bearing.parse(each("N E", "N -45 E", "N 45.5 E")) fails :not_an_angle
