@@ -21,6 +21,18 @@ table Unit | per_turn: Int | places: Int | symbol: Str {
 
 // Writes this direction so that Angle.parse_in reads it back exactly.
 pub fn Angle.text_in(self, notation: Notation) -> Text {
+  spec count = @in_tenths()
+
+  claim match notation {
+    :azimuth => result.bytes == in_marks(count)
+    :south_azimuth => result.bytes == in_marks((count + 6_480_000) % 12_960_000)
+    :quadrant => result.bytes == bearing_in_marks(@bearing())
+    :words => result.bytes == bearing_in_words(@bearing())
+    :decimal_degrees => result.bytes == in_decimal(count, 36_000, 5) + "°"
+    :gons => result.bytes == in_decimal(count, 32_400, 5) + " gon"
+    :mils => result.bytes == in_decimal(count, 2025, 4) + " mil"
+  }
+
   match notation {
     :azimuth => "{self}"
     :south_azimuth => "{@reversed()}"
@@ -44,6 +56,28 @@ pub fn Angle.parse_in(text: Str, notation: Notation) -> Angle fails ReadError {
     :decimal_degrees => parse_decimal(text, :degree)
     :gons => parse_decimal(text, :gon)
     :mils => parse_decimal(text, :mil)
+  }
+}
+
+// A count of tenths in a larger unit, to the nearest last place.
+pub spec fn in_decimal(count: Int, unit_tenths: Int, places: Int) -> [u8] {
+  require unit_tenths > 0, places >= 0
+
+  scale = 10.power(places)
+  nearest = nearest_to(count * scale, unit_tenths)
+  "{nearest / scale}." + zero_padded(nearest % scale, places)
+}
+
+// The whole number that's nearest to a fraction, or the even one if there's a tie.
+pub spec fn nearest_to(numerator: Int, denominator: Int) -> Int {
+  require denominator > 0
+
+  down = numerator.floor_div(denominator)
+  twice_left = 2 * numerator.floor_mod(denominator)
+  if twice_left < denominator or (twice_left == denominator and down % 2 == 0) {
+    down
+  } else {
+    down + 1
   }
 }
 
