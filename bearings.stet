@@ -2,6 +2,6 @@
 
 pub module
 
-part angle, arithmetic, working, reading, quadrant, notation, arc, sweep, closing, balance
+part angle, arithmetic, working, on_paper, reading, quadrant, notation, arc, sweep, closing, balance
 
 must not panic

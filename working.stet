@@ -54,15 +54,12 @@ pub fn Angle.show_minus(self, other: Angle) -> Working {
 }
 
 pub fn Working.step(self, column: Column) -> Step {
-  // The column balances, and what's written fits in it.
-  spec carried = Int(result.carry_out) * column.radix - Int(result.carry_in)
+  claim result.balances(@operation, column)
 
-  claim match @operation {
-    :addition => result.top + result.bottom == result.written + carried
-    :subtraction => result.top + carried - result.bottom == result.written
-  }
-
-  claim 0 <= result.written < column.radix
+  // It's what anyone would get from the two angles, without seeing how they're packed.
+  claim result.top == digit_in(@top.in_tenths(), column)
+  claim result.bottom == digit_in(@bottom.in_tenths(), column)
+  claim result.carry_in == carries_into(@operation, @top.in_tenths(), @bottom.in_tenths(), column)
   claim never allocates
 
   (in_shift, out_shift) = match column {
@@ -78,6 +75,15 @@ pub fn Working.step(self, column: Column) -> Step {
     carry_in: column != :tenths and ((@carries >> in_shift) & 1) == 1,
     written: @answer.in_column(column),
     carry_out: ((@carries >> out_shift) & 1) == 1,
+  }
+}
+
+// Whether the column balances, and what's written fits in it.
+spec fn Step.balances(self, operation: Operation, column: Column) -> Bool {
+  carried = Int(@carry_out) * radix_of(column) - Int(@carry_in)
+  0 <= @written < radix_of(column) and match operation {
+    :addition => @top + @bottom == @written + carried
+    :subtraction => @top + carried - @bottom == @written
   }
 }
 
@@ -114,25 +120,50 @@ fn Angle.in_column(self, column: Column) -> Digit {
 // Prints the calculation in columns, and then a line that explains each one.
 Working is Shown {
   fn text(self) -> Text {
-    sign = if @operation == :addition { "+" } else { "-" }
-    var text = "  {aligned(@top)}\n{sign} {aligned(@bottom)}\n= {aligned(@answer)}"
-    for column in Column.all {
-      step = @step(column)
-      words = match @operation {
-        :addition => explain_addition(step, column)
-        :subtraction => explain_subtraction(step, column)
-      }
+    claim result.bytes == page_on_paper(@operation, @top.in_tenths(), @bottom.in_tenths())
 
-      text.add("\n{"{column.name}:".pad_end(8)} {words}")
-    }
-
+    var text = @set_out()
+    for column in Column.all { text.add(@line(column)) }
     text
   }
 }
 
-fn aligned(angle: Angle) -> Text { "{angle}".pad_start(12) }
+fn Working.set_out(self) -> Text {
+  claim result.bytes == figures_on_paper(@operation, @top.in_tenths(), @bottom.in_tenths())
+
+  prove @answer.in_tenths() == answer_on_paper(@operation, @top.in_tenths(), @bottom.in_tenths())
+  sign = if @operation == :addition { "+" } else { "-" }
+  "  {aligned(@top)}\n{sign} {aligned(@bottom)}\n= {aligned(@answer)}"
+}
+
+fn aligned(angle: Angle) -> Text {
+  claim result.bytes == figure(angle.in_tenths())
+
+  "{angle}".pad_start(12)
+}
+
+fn Working.line(self, column: Column) -> Text {
+  claim result.bytes == line_on_paper(@operation, @top.in_tenths(), @bottom.in_tenths(), column)
+
+  step = @step(column)
+  words = match @operation {
+    :addition => explain_addition(step, column)
+    :subtraction => explain_subtraction(step, column)
+  }
+
+  label(column) + words
+}
+
+fn label(column: Column) -> Text {
+  claim result.bytes == label_of(column)
+
+  "\n{"{column.name}:".pad_end(8)} "
+}
 
 fn explain_addition(step: Step, column: Column) -> Text {
+  proved require step.balances(:addition, column)
+  claim result.bytes == added(step.top, step.bottom, step.carry_in, column)
+
   var text = "{step.top} + {step.bottom}"
   if step.carry_in { text.add(" + 1 carried") }
   text.add(" = {step.top + step.bottom + Int(step.carry_in)}")
@@ -145,6 +176,9 @@ fn explain_addition(step: Step, column: Column) -> Text {
 }
 
 fn explain_subtraction(step: Step, column: Column) -> Text {
+  proved require step.balances(:subtraction, column)
+  claim result.bytes == subtracted(step.top, step.bottom, step.carry_in, column)
+
   var text = "{step.top}"
   if step.carry_in { text.add(" - 1 lent") }
   if step.carry_out {

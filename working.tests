@@ -22,6 +22,30 @@ test "a difference shows each borrow" {
   ]
 }
 
+test "a borrow in the tenths is paid for by every column" {
+  expect "{Angle(90).show_minus(Angle(0, 0, 0, 1))}".lines() == [
+    `   90°00'00.0"`,
+    `-   0°00'00.1"`,
+    `=  89°59'59.9"`,
+    "tenths:  0 + 10 borrowed - 1 = 9",
+    "seconds: 0 - 1 lent + 60 borrowed - 0 = 59",
+    "minutes: 0 - 1 lent + 60 borrowed - 0 = 59",
+    "degrees: 90 - 1 lent - 0 = 89",
+  ]
+}
+
+test "a column that reaches sixty writes 0" {
+  expect "{Angle(89, 59, 59, 9).show_plus(Angle(0, 0, 0, 1))}".lines() == [
+    `   89°59'59.9"`,
+    `+   0°00'00.1"`,
+    `=  90°00'00.0"`,
+    "tenths:  9 + 1 = 10, so write 0 and carry 1",
+    "seconds: 59 + 0 + 1 carried = 60, so write 0 and carry 1",
+    "minutes: 59 + 0 + 1 carried = 60, so write 0 and carry 1",
+    "degrees: 89 + 0 + 1 carried = 90",
+  ]
+}
+
 test "a sum that passes north says so" {
   expect "{Angle(350).show_plus(Angle(25))}".lines().last()
     == "degrees: 350 + 25 = 375, so write 15 and drop a whole turn"
@@ -41,11 +65,33 @@ fn on_paper(top: [Digit], bottom: [Digit], sign: Int) -> List<Step> {
   steps
 }
 
+// Checks a printed line as an apprentice would, by doing its arithmetic. Returns its last number,
+// which is the one to write down.
+fn checked_line(line: Str) -> Int {
+  (left, right) = line.cut('=')
+  var total = 0, sign = 1
+  for word in left.words() {
+    if word == "+" { sign = 1 }
+    if word == "-" { sign = -1 }
+    if word.to_int() is some(n) { total += sign * n }
+  }
+
+  (stated, advice) = (right else "").cut(',')
+  expect stated.trim().to_int() == total
+  (advice else "").words().filter_map(word => word.to_int()).first() else total
+}
+
+fn written_down(working: Working) -> List<Int> {
+  "{working}".lines()[3..].map(line => checked_line(line))
+}
+
 fn expect_as_on_paper(a: [Digit], b: [Digit]) {
   top = Angle(a[3], a[2], a[1], a[0])
   bottom = Angle(b[3], b[2], b[1], b[0])
   expect Column.all.map(column => top.show_plus(bottom).step(column)) == on_paper(a, b, 1)
   expect Column.all.map(column => top.show_minus(bottom).step(column)) == on_paper(a, b, -1)
+  expect written_down(top.show_plus(bottom)) == on_paper(a, b, 1).map(step => Int(step.written))
+  expect written_down(top.show_minus(bottom)) == on_paper(a, b, -1).map(step => Int(step.written))
 }
 
 type Parts = (Tenths, Seconds, Minutes, Degrees)
