@@ -63,6 +63,7 @@ pub spec fn required_tenths(corner_count: Int, side: Side) -> Int {
 
 // The closing error, which is positive if the corners add up to too much.
 pub fn Closing.misclosure(self) -> Sweep {
+  claim result.in_tenths == @measured.in_tenths - @required.in_tenths
   claim never allocates
 
   Sweep { in_tenths: @measured.in_tenths - @required.in_tenths }
@@ -72,10 +73,51 @@ pub fn Closing.misclosure(self) -> Sweep {
 // opposite sign, and the tenths that are left over go to the first corners, one each.
 pub fn Closing.correction(self, corner: Int) -> Sweep {
   require 0 <= corner < @corner_count
+  claim result.in_tenths == share_of(@misclosure().in_tenths, @corner_count, corner)
   claim never allocates
 
   shares = @shares()
   if corner < shares.larger_count { shares.larger } else { shares.smaller }
+}
+
+// A corner's correction. If the error's tenths are numbered from 0 and dealt around the loop, it
+// gets those whose number leaves its own as the remainder.
+pub spec fn share_of(error: Int, corner_count: Int, corner: Int) -> Int {
+  require corner_count > 0
+
+  -error.sign() * (error.abs() - corner).ceil_div(corner_count)
+}
+
+// Someone who applies the corrections by hand closes the loop exactly, and evenly.
+pub proof fn corrections_close_the_loop(closing: Closing) {
+  spec error = closing.misclosure().in_tenths
+  spec count = closing.corner_count
+
+  claim range_list(0, count).sum(corner => closing.correction(corner).in_tenths) == -error by {
+    first_corrections(closing, count)
+  }
+
+  claim every i in 0..count {
+    every j in 0..count {
+      closing.correction(i).in_tenths - closing.correction(j).in_tenths <= 1
+    }
+  }
+
+  claim every i in 0..count {
+    min(-error, 0) <= closing.correction(i).in_tenths <= max(-error, 0)
+  }
+}
+
+proof fn first_corrections(closing: Closing, count: Int) {
+  require 0 <= count <= closing.corner_count
+
+  spec shares = closing.shares()
+  spec larger_count = min(count, shares.larger_count)
+
+  claim range_list(0, count).sum(corner => closing.correction(corner).in_tenths)
+    == larger_count * shares.larger.in_tenths + (count - larger_count) * shares.smaller.in_tenths
+
+  if count > 0 { first_corrections(closing, count - 1) }
 }
 
 // The first larger_count corners get the larger correction, and the rest get the smaller.

@@ -26,6 +26,22 @@ test "a shortfall is shared out in the same way" {
   expect corrections(closing) == [3, 3, 2, 2]
 }
 
+test "an error of less than a tenth for each corner goes to the first ones" {
+  closing = Closing.of([Angle(90), Angle(90), Angle(90), Angle(90, 0, 0, 2)], :interior)
+  expect corrections(closing) == [-1, -1, 0, 0]
+}
+
+test "the corrections close any loop, however far out it is" (
+  counts: List<AngleInTenths>,
+  side: Side,
+) {
+  if counts.size < 3 { return }
+  shares = corrections(Closing.of(counts.map(count => Angle.from_tenths(count)), side))
+  half_turns = if side == :interior { counts.size - 2 } else { counts.size + 2 }
+  expect counts.sum() + shares.sum() == half_turns * 6_480_000
+  expect shares.all(share => 0 <= shares[0].abs() - share.abs() <= 1)
+}
+
 test "a loop that's out by a whole turn doesn't close" {
   expect "{Closing.of(List.filled(4, Angle(180)), :interior).misclosure()}" == `360°00'00.0"`
 }
