@@ -23,6 +23,8 @@ pub fn balance(edit corners: [Angle], side: Side, tolerance: Angle) -> Closing f
   // What's reported is what was done.
   claim if succeeds {
     result.corner_count == corners.size
+      and result.measured.in_tenths == tenths_in(measured)
+      and result.required.in_tenths == required_tenths(corners.size, side)
       and result.misclosure().in_tenths == error
       and every i in 0..corners.size {
         moved(measured, corners, i) == result.correction(i).in_tenths
@@ -43,6 +45,18 @@ pub fn balance(edit corners: [Angle], side: Side, tolerance: Angle) -> Closing f
     succeeds
   }
 
+  // A refusal's reason is true, and so is the figure that it gives.
+  claim if fails :too_few_corners { corners.size < 3 }
+  claim if fails :outside_tolerance(misclosure) {
+    misclosure.in_tenths == error and error.abs() > tolerance.in_tenths()
+  }
+
+  claim if fails :corner_out_of_range(at) {
+    at < corners.size
+      and not can_take_share(measured, error, at)
+      and every i in 0..at { can_take_share(measured, error, i) }
+  }
+
   claim if fails { corners == measured }
   claim never allocates
 
@@ -51,13 +65,11 @@ pub fn balance(edit corners: [Angle], side: Side, tolerance: Angle) -> Closing f
   if misclosure.in_tenths.abs() > tolerance.in_tenths() { fail :outside_tolerance(misclosure) }
 
   // A corner that wrapped around through north would put the total out by a whole turn.
-  Shares { larger_count, larger, smaller } = closing.shares()
-  if first_to_wrap(corners[..larger_count], larger) is some(at) { fail :corner_out_of_range(at) }
-  if first_to_wrap(corners[larger_count..], smaller) is some(at) {
-    fail :corner_out_of_range(larger_count + at)
-  }
+  shares = closing.shares()
+  if shares.first_to_wrap(corners) is some(at) { fail :corner_out_of_range(at) }
 
   // The loop's total is that of its two runs of corners.
+  Shares { larger_count, larger, smaller } = shares
   proof total_splits(corners, larger_count)
   correct_each(edit corners[..larger_count], larger)
   correct_each(edit corners[larger_count..], smaller)
@@ -74,15 +86,35 @@ spec fn moved(before: [Angle], after: [Angle], corner: Int) -> Int {
   after[corner].in_tenths() - before[corner].in_tenths()
 }
 
+spec fn can_take_share(corners: [Angle], error: Int, corner: Int) -> Bool {
+  0 <= corners[corner].in_tenths() + share_of(error, corners.size, corner) < tenths_per_turn
+}
+
 spec fn stays_in_range(corner: Angle, correction: Sweep) -> Bool {
   0 <= corner.in_tenths() + correction.in_tenths < tenths_per_turn
+}
+
+inline fn Shares.first_to_wrap(self, corners: [Angle]) -> Size? {
+  proved require @larger_count <= corners.size
+  proved require @larger.in_tenths.abs() < tenths_per_turn
+    and @smaller.in_tenths.abs() < tenths_per_turn
+  claim if result is some(at) {
+    at < corners.size and not stays_in_range(corners[at], @of(at))
+  }
+
+  claim every i in 0..(result else corners.size) { stays_in_range(corners[i], @of(i)) }
+
+  if first_to_wrap(corners[..@larger_count], @larger) is some(at) { return at }
+  @larger_count + try first_to_wrap(corners[@larger_count..], @smaller)
 }
 
 fn first_to_wrap(corners: [Angle], correction: Sweep) -> Size? {
   require -tenths_per_turn < correction.in_tenths < tenths_per_turn
   claim (result is none) == every corner in corners { stays_in_range(corner, correction) }
   claim if result is some(at) {
-    at < corners.size and not stays_in_range(corners[at], correction)
+    at < corners.size
+      and not stays_in_range(corners[at], correction)
+      and every i in 0..at { stays_in_range(corners[i], correction) }
   }
 
   lowest = Angle.from_tenths(max(-correction.in_tenths, 0))

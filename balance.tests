@@ -58,6 +58,17 @@ test "a corner isn't corrected around through north" {
   expect balance(edit high, :exterior, arc_second) fails :corner_out_of_range(0)
 }
 
+test "a corner at 0° is no obstacle if its share is nothing" {
+  var corners = [Angle(90), Angle(90, 0, 0, 2), Angle(0)]
+  _ = balance(edit corners, :interior, arc_second)
+  expect corners == [Angle(89, 59, 59, 9), Angle(90, 0, 0, 1), Angle(0)]
+}
+
+test "a refusal names the first corner that would wrap" {
+  var corners = [Angle(180), Angle(0), Angle(0), Angle(180, 0, 1)]
+  expect balance(edit corners, :interior, arc_second) fails :corner_out_of_range(1)
+}
+
 test "a refusal says what's wrong" {
   expect "{LoopError.too_few_corners}" == "a loop needs at least three corners"
   expect "{LoopError.outside_tolerance(Sweep { in_tenths: -612 })}"
@@ -108,7 +119,9 @@ test "balancing agrees with dealing out tenths" (sightings: List<Sighting>, tole
     expect balance(edit corners, side, limit) fails :corner_out_of_range(at)
     expected = measured
   } else {
-    expect balance(edit corners, side, limit).misclosure().in_tenths == error
+    closing = balance(edit corners, side, limit)
+    expect closing.misclosure().in_tenths == error
+    expect (closing.measured.in_tenths, closing.required.in_tenths) == (measured.sum(), required)
   }
 
   expect corners.map(corner => Int(corner.in_tenths())) == expected

@@ -13,6 +13,11 @@ pub type LoopError =
 
 LoopError is Shown {
   fn text(self) -> Text {
+    claim if self is :outside_tolerance(misclosure) {
+      result.bytes
+        == "the misclosure of " + in_marks(misclosure.in_tenths) + " is outside the tolerance"
+    }
+
     match self {
       :too_few_corners => "a loop needs at least three corners"
       :outside_tolerance(misclosure) => "the misclosure of {misclosure} is outside the tolerance"
@@ -76,13 +81,14 @@ pub fn Closing.correction(self, corner: Int) -> Sweep {
   claim result.in_tenths == share_of(@misclosure().in_tenths, @corner_count, corner)
   claim never allocates
 
-  shares = @shares()
-  if corner < shares.larger_count { shares.larger } else { shares.smaller }
+  @shares().of(corner)
 }
 
 // A corner's correction. If the error's tenths are numbered from 0 and dealt around the loop, it
 // gets those whose number leaves its own as the remainder.
 pub spec fn share_of(error: Int, corner_count: Int, corner: Int) -> Int {
+  opaque
+
   require corner_count > 0
 
   -error.sign() * (error.abs() - corner).ceil_div(corner_count)
@@ -123,7 +129,15 @@ proof fn first_corrections(closing: Closing, count: Int) {
 // The first larger_count corners get the larger correction, and the rest get the smaller.
 data Shares { larger_count: Size, larger: Sweep, smaller: Sweep }
 
+fn Shares.of(self, corner: Int) -> Sweep {
+  if corner < @larger_count { @larger } else { @smaller }
+}
+
 fn Closing.shares(self) -> Shares {
+  claim every i in 0..@corner_count {
+    result.of(i).in_tenths == share_of(@misclosure().in_tenths, @corner_count, i)
+  }
+
   claim result.larger_count < @corner_count
   claim (result.larger.in_tenths - result.smaller.in_tenths).abs() <= 1
   claim result.larger_count * result.larger.in_tenths
