@@ -37,6 +37,18 @@ test "text with no clear meaning is refused" {
   expect Angle.parse(each("30'12°", "12°13°", `12 15"`, `5"6'`)) fails :not_an_angle
 }
 
+test "a refusal says what's wrong" {
+  expect ReadError.all.map(reason => "{reason}") == [
+    "that isn't an angle in this notation",
+    "an angle must be less than a whole turn",
+    "the minutes must be less than sixty",
+    "the seconds must be less than sixty",
+    "the seconds can't be finer than a tenth",
+    "a bearing must begin with north or south, and end with east or west",
+    "a bearing's angle can't be more than ninety degrees",
+  ]
+}
+
 test "a printed angle reads back the same" (count: AngleInTenths) {
   angle = Angle.from_tenths(count)
   expect Angle.parse("{angle}") == angle

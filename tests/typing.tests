@@ -1,0 +1,239 @@
+// Compares what's read with a model that has no scanner. It takes the numbers out of the text, and
+// looks up what's left in a list of the shapes that an angle may have.
+
+import arrays
+import bearings { Angle, Bearing, Quadrant, ReadError }
+
+// Each shape, and the part that each of its numbers is.
+const shapes = [
+  ("#", "d"),
+  ("#°", "d"),
+  ("#'", "m"),
+  (`#"`, "s"),
+  ("##", "dm"),
+  ("##'", "dm"),
+  ("#°#", "dm"),
+  ("#°#'", "dm"),
+  (`#°#"`, "ds"),
+  ("#'#", "ms"),
+  (`#'#"`, "ms"),
+  ("###", "dms"),
+  (`###"`, "dms"),
+  ("##'#", "dms"),
+  (`##'#"`, "dms"),
+  ("#°##", "dms"),
+  (`#°##"`, "dms"),
+  ("#°#'#", "dms"),
+  (`#°#'#"`, "dms"),
+]
+
+const degree_marks = ["°", "º", "degrees", "degree"]
+const minute_marks = ["'", "′", "’", "minutes", "minute"]
+const second_marks = [`"`, "''", "\u{2033}", "”", "seconds", "second"]
+
+type Reading = angle(Angle) | out_of_range(ReadError) | nonsense
+
+// The text with a # for each run of digits, and those runs.
+fn without_numbers(text: Str) -> (Text, List<Text>) {
+  var shape = "", numbers = List<Text>()
+  for run in text.bytes.chunks_by(byte => byte.is_digit()) {
+    shape.add(if run[0].is_digit() { "#" } else { run.utf8_lossy() })
+    if run[0].is_digit() { numbers.push(run.utf8_lossy()) }
+  }
+
+  (shape, numbers)
+}
+
+// Spells each mark one way, and leaves out the blanks and the separators that may be there.
+fn tidied(shape: Str) -> Text {
+  var text = shape.lower_ascii().replace("\t", " ").replace(" ,", "?")
+  for mark in second_marks { text = text.replace(mark, `"`) }
+  for mark in minute_marks { text = text.replace(mark, "'") }
+  for mark in degree_marks { text = text.replace(mark, "°") }
+  text = text.replace(" ", "").replace(":", "-").replace("°,#", "°#").replace("',#", "'#")
+  text.replace("#-#", "##").replace("#-#", "##")
+}
+
+fn model_reading(text: Str) -> Reading {
+  var (shape, numbers) = without_numbers(text)
+  var fraction = "0"
+  (before, after) = shape.cut_last('#')
+  has_fraction = before.ends_with("#.")
+  if has_fraction {
+    shape = "{before.trim_suffix(".")}{after else ""}"
+    fraction = numbers.pop() else panic("a # stands for a number")
+  }
+
+  tidy = tidied(shape)
+  (_, parts) = shapes.first_where(((known, _)) => known == tidy) else return :nonsense
+  if has_fraction and not parts.ends_with("s") { return :nonsense }
+
+  [degrees, minutes, seconds] = arrays.map(['d', 'm', 's'], (part: u8) => {
+    if parts.find(part) is some(at) { numbers[at].to_int() else Int.max_value() } else { 0 }
+  })
+
+  if degrees >= 360 { return :out_of_range(:whole_turn_or_more) }
+  if minutes >= 60 { return :out_of_range(:sixty_minutes_or_more) }
+  if seconds >= 60 { return :out_of_range(:sixty_seconds_or_more) }
+  if fraction[1..] != "0".repeat(fraction.size - 1) { return :out_of_range(:finer_than_a_tenth) }
+  :angle(Angle(degrees, minutes, seconds, Int(fraction[0] - '0')))
+}
+
+// Reads the text as an angle, and between two compass points as a bearing.
+fn expect_as_model(
+  text: Str,
+  from: Str = "N",
+  toward: Str = "E",
+  quadrant: Quadrant = :north_east,
+) {
+  bearing = "{from}{text}{toward}"
+  match model_reading(text) {
+    :angle(angle) => {
+      expect Angle.parse(text) == angle
+      if angle <= Angle(90) {
+        expect Bearing.parse(bearing) == Bearing.of(quadrant, angle)
+      } else {
+        expect Bearing.parse(bearing) fails :past_ninety_degrees
+      }
+    }
+    :out_of_range(reason) => {
+      expect Angle.parse(text) fails reason
+      expect Bearing.parse(bearing) fails reason
+    }
+    :nonsense => {
+      expect Angle.parse(text) fails _
+      expect Bearing.parse(bearing) fails _
+    }
+  }
+}
+
+// What may come after a number, and some things that mayn't.
+const joints = [
+  "",
+  " ",
+  "-",
+  " : ",
+  ".",
+  ",",
+  "--",
+  "x",
+  "°",
+  " ° ",
+  "°, ",
+  "° ,",
+  "°-",
+  "'",
+  "',",
+  "''",
+  "' '",
+  `"`,
+  `",`,
+]
+
+test "up to three numbers are read as the model reads them, whatever is between them" {
+  for first in joints {
+    expect_as_model("47{first}")
+    for second in joints {
+      expect_as_model("47{first}38{second}")
+      for third in joints { expect_as_model("47{first}38{second}5{third}") }
+    }
+  }
+}
+
+test "a fourth number can only be the seconds' fraction" {
+  for first in ["-", "°", "'", "."] {
+    for second in ["-", "°", "'", "."] {
+      for third in joints {
+        for fourth in joints { expect_as_model("47{first}38{second}52{third}7{fourth}") }
+      }
+    }
+  }
+}
+
+test "each part is read up to its limit, and refused from there on" {
+  for n in 0..=400 {
+    for text in [
+      "{n}",
+      "{n}'",
+      "{n}\"",
+      "00{n}-1-2",
+      "1-0{n}-2",
+      "1-2-0{n}",
+      "1-2-3.{n}",
+      "1-2-3.0{n}",
+    ] {
+      expect_as_model(text)
+    }
+  }
+}
+
+// One part of a field book's entry. The choices wrap around their lists.
+data Typed { is_left_out: Bool, value: u8, zeros: u8, joint: u8, is_spaced: Bool, is_upper: Bool }
+
+fn Typed.written(self, limit: Int, fraction: Str, marks: [Str]) -> Text {
+  if @is_left_out { return "" }
+  choices = marks.map(mark => "{mark}") + marks.map(mark => "{mark},") + ["", " ", "-", ":"]
+  joint = choices[@joint % choices.size]
+  blank = if @is_spaced { " \t" } else { "" }
+  number = "{"0".repeat(@zeros % 24)}{@value % limit}{fraction}"
+  "{number}{blank}{if @is_upper { joint.upper_ascii() } else { joint }}{blank}"
+}
+
+fn entry(parts: [Typed; 3], decimals: u8?) -> Text {
+  fraction = if decimals is some(n) { ".{n}" } else { "" }
+  parts[0].written(100, "", degree_marks)
+    + parts[1].written(62, "", minute_marks)
+    + parts[2].written(62, fraction, second_marks)
+}
+
+test "an entry is read as the model reads it" (parts: [Typed; 3], decimals: u8?) {
+  expect_as_model(entry(parts, decimals))
+}
+
+test "an entry with a slip of one key is read as the model reads it" (parts: [Typed; 3], at: u8) {
+  text = entry(parts, none)
+  before = text.first_chars(at % (text.char_count() + 1))
+  after = text[before.size..]
+  for slip in ["", "0", "9", " ", "-", "+", ",", "'", "x"] {
+    expect_as_model(before + slip + after)
+    expect_as_model(before + slip + after[after.first_chars(1).size..])
+  }
+}
+
+test "every spelling of every mark is read" {
+  for degree in degree_marks {
+    for minute in minute_marks {
+      for second in second_marks {
+        text = "47{degree}38{minute}52.7{second}"
+        expect Angle.parse(text) == Angle(47, 38, 52, 7)
+        expect Angle.parse(text.upper_ascii()) == Angle(47, 38, 52, 7)
+      }
+    }
+  }
+}
+
+fn spellings(point: Str) -> List<Text> {
+  initial = point.first_chars(1)
+  [point, initial, "{initial}."].flat_map(word => [
+    word.lower_ascii(),
+    " {word} ",
+    word.upper_ascii(),
+  ])
+}
+
+test "every spelling of the compass points gives their quadrant" {
+  (from, toward, quadrant) = each(
+    ("North", "East", Quadrant.north_east),
+    ("South", "East", Quadrant.south_east),
+    ("South", "West", Quadrant.south_west),
+    ("North", "West", Quadrant.north_west),
+  )
+
+  for first in spellings(from) {
+    for last in spellings(toward) {
+      for text in ["46", "46-34-47.8", "46 degree", "34 minute", "47.8 second", "90°", `90°0.1"`] {
+        expect_as_model(text, first, last, quadrant)
+      }
+    }
+  }
+}
