@@ -47,6 +47,15 @@ pub fn Angle.text_in(self, notation: Notation) -> Text {
 // Reads a direction, and returns its azimuth from north. A decimal may have any number of places,
 // and is rounded once, to the nearest tenth of a second. A tie goes to the even tenth.
 pub fn Angle.parse_in(text: Str, notation: Notation) -> Angle fails ReadError {
+  claim if succeeds {
+    match notation {
+      :decimal_degrees => is_decimal_of(text.bytes.trim(), 36_000, result)
+      :gons => is_decimal_of(text.bytes.trim(), 32_400, result)
+      :mils => is_decimal_of(text.bytes.trim(), 2025, result)
+      else => true
+    }
+  }
+
   claim never allocates
 
   match notation {
@@ -87,7 +96,18 @@ fn decimal_text(angle: Angle, unit: Unit) -> Text {
   "{rounded / scale}.{(rounded % scale).zero_pad(unit.places)}{unit.symbol}"
 }
 
+// Whether the text begins with a decimal that's less than a turn, and this is the nearest angle.
+pub spec fn is_decimal_of(text: [u8], unit_tenths: Int, angle: Angle) -> Bool {
+  whole = value_of_digits(digits_in(text), 10)
+  whole * unit_tenths < 12_960_000
+    and angle.in_tenths() == nearest_product(whole, fraction_in(text), unit_tenths) % 12_960_000
+}
+
 fn parse_decimal(text: Str, unit: Unit) -> Angle fails ReadError {
+  claim if succeeds {
+    is_decimal_of(text.bytes.trim(), tenths_per_turn / unit.per_turn, result)
+  }
+
   var scanner = Scanner { rest: text.trim() }
   number = scanner.numeral()
   scanner.skip_blanks()
@@ -108,15 +128,45 @@ fn rounded_product(whole: Int, fraction: [u8], factor: Int) -> Int {
   require 0 <= whole <= tenths_per_turn, 0 < factor <= tenths_per_turn
   proved require every byte in fraction { byte.is_digit() }
   claim result >= 0
+  claim result == nearest_product(whole, fraction, factor)
 
   var carry = 0, first_place = 0, has_more = false
-  for byte in reverse fraction {
+  spec var scale = 1
+  spec var left = 0
+  for at, byte in reverse fraction {
+    // The product of the digits so far is carry + left / scale.
+    invariant scale == 10.power(fraction.size - at)
+    invariant value_of_digits(fraction[at..], 10) * factor == carry * scale + left
+    invariant 0 <= first_place < 10 and first_place * scale <= 10 * left < (first_place + 1) * scale
+    invariant has_more == (10 * left != first_place * scale)
+
+    proof first_digit_leads(fraction[at..])
     has_more = has_more or first_place != 0
     product = Int(byte - '0') * factor + carry
     (carry, first_place) = (product / 10, product % 10)
+    spec left += first_place * scale
+    spec scale *= 10
   }
 
   down = whole * factor + carry
   rounds_up = first_place > 5 or (first_place == 5 and (has_more or down % 2 == 1))
+  proof nearest_by_remainder(down, left, scale)
   down + Int(rounds_up)
+}
+
+pub spec fn nearest_product(whole: Int, fraction: [u8], factor: Int) -> Int {
+  scale = 10.power(fraction.size)
+  nearest_to((whole * scale + value_of_digits(fraction, 10)) * factor, scale)
+}
+
+proof fn first_digit_leads(digits: [u8]) {
+  require digits.size > 0
+  claim value_of_digits(digits, 10)
+    == digit_of(digits[0]) * 10.power(digits.size - 1) + value_of_digits(digits[1..], 10)
+}
+
+proof fn nearest_by_remainder(down: Int, left: Int, scale: Int) {
+  require down >= 0, 0 <= left < scale
+  claim nearest_to(down * scale + left, scale)
+    == down + Int(2 * left > scale or (2 * left == scale and down % 2 == 1))
 }

@@ -41,6 +41,30 @@ test "a decimal is read as exact division rounds it" (whole: Degrees, fraction: 
   expect some(angle.in_tenths()) == nearest.map(count => count % 12_960_000)
 }
 
+test "every whole number of a unit is read, up to a turn" {
+  (notation, per_turn, symbol) =
+    each((Notation.decimal_degrees, 360, "°"), (:gons, 400, "gon"), (:mils, 6400, "mil"))
+  for whole in 0..per_turn {
+    for text in [
+      "{whole}",
+      " 0{whole}.0 ",
+      "{whole}{symbol}",
+      "{whole}.00 {symbol.upper_ascii()}",
+    ] {
+      expect Angle.parse_in(text, notation).in_tenths() * per_turn == whole * 12_960_000
+    }
+  }
+}
+
+test "a decimal with another unit, or with more after it, is refused" {
+  expect Angle.parse_in(
+    each("1°", "1 mil", "1 gonss", "1 gon 2", "1 2", "1.2.3"),
+    :gons,
+  ) fails :not_an_angle
+  expect Angle.parse_in(each("1°", "1 gon", "1 mile", ".5"), :mils) fails :not_an_angle
+  expect Angle.parse_in("1°s", :decimal_degrees) fails :not_an_angle
+}
+
 test "what isn't a decimal of this unit is refused" {
   expect Angle.parse_in(
     each("", "-1", "1e2", "1.", "1,5", "1 gon", "1°30'"),

@@ -103,6 +103,10 @@ fn Scanner.angle(edit self) -> Angle fails ReadError {
 }
 
 fn Scanner.numeral(edit self) -> Numeral fails ReadError {
+  claim if succeeds {
+    result.whole == digits_in(old @rest) and result.fraction == fraction_in(old @rest)
+  }
+
   whole = @digits()
   fraction = if @accept(".") { @digits() } else { whole[..0] }
   Numeral { whole, fraction }
@@ -118,6 +122,15 @@ fn Scanner.digits(edit self) -> [u8] fails ReadError {
   digits = @rest[..end]
   @rest = @rest[end..]
   digits
+}
+
+// The digits that the text begins with.
+spec fn digits_in(text: [u8]) -> [u8] { text[..text.skip(0, ascii_set("0123456789"))] }
+
+// The digits after the point, in the number that the text begins with.
+spec fn fraction_in(text: [u8]) -> [u8] {
+  after = text[digits_in(text).size..]
+  if after.starts_with(".") { digits_in(after[1..]) } else { [] }
 }
 
 fn Scanner.unit_mark(edit self) -> Column? {
