@@ -2,6 +2,17 @@
 
 pub module
 
-part angle, arithmetic, working, on_paper, reading, quadrant, notation, arc, sweep, closing, balance
+part angle
+part arithmetic
+part working
+part on_paper
+part reading
+part typed
+part quadrant
+part notation
+part arc
+part sweep
+part closing
+part balance
 
 must not panic

@@ -28,6 +28,7 @@ ReadError is Shown {
 // Reads degrees, minutes and seconds, as in 47°38'52.7", 47-38-52.7, 47 38 52.7 or
 // 47 degrees 38 minutes. Parts may be left off the end, or anywhere if the others have their marks.
 pub fn Angle.parse(text: Str) -> Angle fails ReadError {
+  claim if succeeds { is_typed_as(text.bytes.trim(), result) }
   claim never allocates
 
   var scanner = Scanner { rest: text.trim() }
@@ -65,9 +66,14 @@ type Numeral { whole: [u8], fraction: [u8] }
   claim every byte in @fraction { byte.is_digit() }
 
 fn Scanner.angle(edit self) -> Angle fails ReadError {
+  claim if succeeds and from_first_digit(@rest).size == 0 { is_typed_as(old @rest, result) }
+
   var degrees: Degrees = 0, minutes: Minutes = 0, seconds: Seconds = 0, tenths: Tenths = 0
   var next = Column.degrees, may_skip = true
-  for _ in 0..3 {
+  for done in 0..3 {
+    invariant Int(next) <= Int(Column.degrees) - done and seconds == 0 and tenths == 0
+    invariant is_read_up_to(old @rest, @rest, next, degrees, minutes)
+
     number = @numeral()
     mark = @unit_mark()
     column = mark else next
@@ -104,7 +110,11 @@ fn Scanner.angle(edit self) -> Angle fails ReadError {
 
 fn Scanner.numeral(edit self) -> Numeral fails ReadError {
   claim if succeeds {
-    result.whole == digits_in(old @rest) and result.fraction == fraction_in(old @rest)
+    result.whole == digits_in(old @rest)
+      and result.fraction == fraction_in(old @rest)
+      and from_first_digit(old @rest) == old @rest
+      and (old @rest).size > 0
+      and @rest == after_number(old @rest)
   }
 
   whole = @digits()
@@ -124,16 +134,10 @@ fn Scanner.digits(edit self) -> [u8] fails ReadError {
   digits
 }
 
-// The digits that the text begins with.
-spec fn digits_in(text: [u8]) -> [u8] { text[..text.skip(0, ascii_set("0123456789"))] }
-
-// The digits after the point, in the number that the text begins with.
-spec fn fraction_in(text: [u8]) -> [u8] {
-  after = text[digits_in(text).size..]
-  if after.starts_with(".") { digits_in(after[1..]) } else { [] }
-}
-
 fn Scanner.unit_mark(edit self) -> Column? {
+  claim result == column_marked((old @rest).trim_start_chars(blanks))
+  claim from_first_digit(@rest) == from_first_digit(old @rest)
+
   @skip_blanks()
   for (mark, column) in unit_marks {
     if @accept(mark) { return column }
@@ -144,19 +148,32 @@ fn Scanner.unit_mark(edit self) -> Column? {
 
 // Moves past the word if it comes next, in either case.
 fn Scanner.accept(edit self, word: Str) -> Bool {
+  claim result == begins(old @rest, word.bytes)
+  claim @rest == if result { (old @rest)[word.size..] } else { old @rest }
+  claim if every byte in word.bytes { not byte.is_digit() } {
+    from_first_digit(@rest) == from_first_digit(old @rest)
+  }
+
   if word.size > @rest.size or not @rest[..word.size].equals_no_case_ascii(word) { return false }
+  proof skips_no_number(@rest, word.size)
   @rest = @rest[word.size..]
   true
 }
 
-fn Scanner.skip_blanks(edit self) { @rest = @rest.trim_start() }
+fn Scanner.skip_blanks(edit self) {
+  claim @rest == (old @rest).trim_start_chars(blanks)
+  claim from_first_digit(@rest) == from_first_digit(old @rest)
+
+  proof skips_no_number(@rest, @rest.skip(0, blanks))
+  @rest = @rest.trim_start()
+}
 
 fn Scanner.finish(self) fails ReadError {
   if not @rest.is_empty() { fail ReadError.not_an_angle }
 }
 
 fn Numeral.whole_below(self, limit: Int) -> Int? {
-  claim if result is some(n) { 0 <= n < limit }
+  claim if result is some(n) { 0 <= n < limit and n == value_of_digits(@whole, 10) }
 
   n = try @whole.parse_digits(10)
   if n < limit { n } else { none }
@@ -164,6 +181,9 @@ fn Numeral.whole_below(self, limit: Int) -> Int? {
 
 // The first digit of the fraction, or none if rounding off the rest would lose something.
 fn Numeral.exact_tenths(self) -> Tenths? {
+  claim (result is not none) == every i in 1..@fraction.size { @fraction[i] == '0' }
+  claim if result is some(tenths) { tenths == digit_of(@fraction.first() else '0') }
+
   first = @fraction.first() else return 0
   if @fraction[1..].any(digit => digit != '0') { return none }
   Tenths.of(try first.to_digit(10))

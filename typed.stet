@@ -1,0 +1,127 @@
+// What a typed text says, for the claims on the readers. This doesn't judge its punctuation. It
+// just finds each number, and goes by the mark after it, or else by its place.
+
+part of bearings
+
+// Whether each of the angle's parts is the number that was typed for it, or 0 if none was.
+pub spec fn is_typed_as(text: [u8], angle: Angle) -> Bool {
+  is_unambiguous(text, :degrees)
+    and angle.degrees() == part_typed(text, :degrees, :degrees)
+    and angle.minutes() == part_typed(text, :minutes, :degrees)
+    and angle.seconds() == part_typed(text, :seconds, :degrees)
+    and angle.tenths() == part_typed(text, :tenths, :degrees)
+}
+
+// What the text gives for one part. Its first number is in the column `next`, unless it has a mark.
+spec fn part_typed(text: [u8], part: Column, next: Column) -> Int {
+  decreases text.size
+
+  number = from_first_digit(text)
+  if number.size == 0 { return 0 }
+  column = column_typed(number, next)
+  here = if part == :tenths {
+    digit_of(fraction_in(number).first() else '0')
+  } else if part == column {
+    value_of_digits(digits_in(number), 10)
+  } else {
+    0
+  }
+
+  here + part_typed(after_number(number), part, column_after(column))
+}
+
+// Whether the parts are in order, none comes twice, and the only fraction is in tenths of a second.
+spec fn is_unambiguous(text: [u8], next: Column) -> Bool {
+  decreases text.size
+
+  number = from_first_digit(text)
+  if number.size == 0 { return true }
+  column = column_typed(number, next)
+  fraction = fraction_in(number)
+  if column == :seconds {
+    (every i in 1..fraction.size { fraction[i] == '0' })
+      and from_first_digit(after_number(number)).size == 0
+  } else {
+    unit_of(column) <= unit_of(next)
+      and fraction.size == 0
+      and is_unambiguous(after_number(number), column_after(column))
+  }
+}
+
+spec fn column_typed(number: [u8], next: Column) -> Column {
+  column_marked(after_number(number).trim_start_chars(blanks)) else next
+}
+
+spec fn column_after(column: Column) -> Column {
+  if column == :degrees { :minutes } else { :seconds }
+}
+
+const blanks = ascii_set(" \t\n\r\u{c}")
+
+spec fn column_marked(text: [u8]) -> Column? {
+  opaque
+
+  claim result != some(Column.tenths)
+
+  if begins(text, "°") or begins(text, "º") or begins(text, "degree") { return :degrees }
+  if begins(text, "\"")
+      or begins(text, "''")
+      or begins(text, "\u{2033}")
+      or begins(text, "”")
+      or begins(text, "second") {
+    return :seconds
+  }
+
+  if begins(text, "'") or begins(text, "′") or begins(text, "’") or begins(text, "minute") {
+    return :minutes
+  }
+
+  none
+}
+
+spec fn begins(text: [u8], word: [u8]) -> Bool {
+  word.size <= text.size
+    and every i in 0..word.size { text[i].lower_ascii() == word[i].lower_ascii() }
+}
+
+spec fn from_first_digit(text: [u8]) -> [u8] {
+  claim result.size <= text.size
+  claim result.size == 0 or result[0].is_digit()
+
+  if text.size == 0 or text[0].is_digit() { text } else { from_first_digit(text[1..]) }
+}
+
+// The digits that the text begins with.
+spec fn digits_in(text: [u8]) -> [u8] { text[..text.skip(0, ascii_set("0123456789"))] }
+
+// The digits after the point, in the number that the text begins with.
+spec fn fraction_in(text: [u8]) -> [u8] {
+  after = text[digits_in(text).size..]
+  if after.starts_with(".") { digits_in(after[1..]) } else { [] }
+}
+
+spec fn after_number(text: [u8]) -> [u8] {
+  after = text[digits_in(text).size..]
+  if after.starts_with(".") { after[1 + fraction_in(text).size..] } else { after }
+}
+
+// Whether these degrees and minutes are all that the text says before its rest.
+spec fn is_read_up_to(text: [u8], rest: [u8], next: Column, degrees: Int, minutes: Int) -> Bool {
+  next != :tenths
+    and (next != :degrees or degrees == 0)
+    and (next == :seconds or minutes == 0)
+    and is_unambiguous(text, :degrees) == is_unambiguous(rest, next)
+    and part_typed(text, :degrees, :degrees) == degrees + part_typed(rest, :degrees, next)
+    and part_typed(text, :minutes, :degrees) == minutes + part_typed(rest, :minutes, next)
+    and part_typed(text, :seconds, :degrees) == part_typed(rest, :seconds, next)
+    and part_typed(text, :tenths, :degrees) == part_typed(rest, :tenths, next)
+}
+
+proof fn skips_no_number(text: [u8], count: Int) {
+  require 0 <= count <= text.size
+  claim if every i in 0..count { not text[i].is_digit() } {
+    from_first_digit(text[count..]) == from_first_digit(text)
+  }
+
+  if count > 0 { skips_no_number(text[1..], count - 1) }
+}
