@@ -49,10 +49,12 @@ pub fn Angle.text_in(self, notation: Notation) -> Text {
 pub fn Angle.parse_in(text: Str, notation: Notation) -> Angle fails ReadError {
   claim if succeeds {
     match notation {
+      :azimuth => is_typed_as(text.bytes.trim(), result)
+      :south_azimuth => is_typed_as(text.bytes.trim(), result.reversed())
+      :quadrant | :words => Bearing.parse(text).azimuth() == result
       :decimal_degrees => is_decimal_of(text.bytes.trim(), 36_000, result)
       :gons => is_decimal_of(text.bytes.trim(), 32_400, result)
       :mils => is_decimal_of(text.bytes.trim(), 2025, result)
-      else => true
     }
   }
 

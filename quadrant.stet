@@ -121,6 +121,7 @@ spec fn has_sixty_before(text: [u8], mark: [u8]) -> Bool {
 
 // Reads a bearing in letters or in words, with its angle in any form that Angle.parse reads.
 pub fn Bearing.parse(text: Str) -> Bearing fails ReadError {
+  claim if succeeds { is_bearing_typed_as(text.bytes.trim(), result) }
   claim never allocates
 
   var scanner = Scanner { rest: text.trim() }
@@ -140,6 +141,11 @@ table quadrant_of(from_north: Bool, toward_east: Bool) -> Quadrant {
 
 // Reads one of two compass points, and says whether it was the first.
 fn Scanner.is_first_of(edit self, first: Str, second: Str) -> Bool fails ReadError {
+  proved require is_word(first.bytes) and is_word(second.bytes)
+  claim if succeeds {
+    skips_point(old @rest, @rest, if result { first.bytes } else { second.bytes })
+  }
+
   if @accept_point(first) { return true }
   if @accept_point(second) { return false }
   fail ReadError.not_a_bearing
@@ -147,6 +153,14 @@ fn Scanner.is_first_of(edit self, first: Str, second: Str) -> Bool fails ReadErr
 
 // Moves past a compass point's name, or its initial with or without a period.
 fn Scanner.accept_point(edit self, name: Str) -> Bool {
+  proved require is_word(name.bytes)
+  claim if result {
+    skips_point(old @rest, @rest, name.bytes)
+  } else {
+    @rest == (old @rest).trim_start_chars(blanks)
+      and from_first_digit(@rest) == from_first_digit(old @rest)
+  }
+
   @skip_blanks()
   if not @accept(name) {
     if not @accept(name.first_chars(1)) { return false }

@@ -67,12 +67,14 @@ type Numeral { whole: [u8], fraction: [u8] }
 
 fn Scanner.angle(edit self) -> Angle fails ReadError {
   claim if succeeds and from_first_digit(@rest).size == 0 { is_typed_as(old @rest, result) }
+  claim (old @rest).ends_with(@rest)
 
   var degrees: Degrees = 0, minutes: Minutes = 0, seconds: Seconds = 0, tenths: Tenths = 0
   var next = Column.degrees, may_skip = true
   for done in 0..3 {
     invariant Int(next) <= Int(Column.degrees) - done and seconds == 0 and tenths == 0
     invariant is_read_up_to(old @rest, @rest, next, degrees, minutes)
+    invariant (old @rest).ends_with(@rest)
 
     number = @numeral()
     mark = @unit_mark()
@@ -117,6 +119,8 @@ fn Scanner.numeral(edit self) -> Numeral fails ReadError {
       and @rest == after_number(old @rest)
   }
 
+  claim (old @rest).ends_with(@rest)
+
   whole = @digits()
   fraction = if @accept(".") { @digits() } else { whole[..0] }
   Numeral { whole, fraction }
@@ -125,6 +129,10 @@ fn Scanner.numeral(edit self) -> Numeral fails ReadError {
 fn Scanner.digits(edit self) -> [u8] fails ReadError {
   claim if succeeds {
     every byte in result { byte.is_digit() }
+  }
+
+  claim if succeeds {
+    result == digits_in(old @rest) and @rest == (old @rest)[result.size..]
   }
 
   end = @rest.skip(0, digit_set)
@@ -136,6 +144,7 @@ fn Scanner.digits(edit self) -> [u8] fails ReadError {
 
 fn Scanner.unit_mark(edit self) -> Column? {
   claim result == column_marked((old @rest).trim_start_chars(blanks))
+  claim (old @rest).ends_with(@rest)
   claim from_first_digit(@rest) == from_first_digit(old @rest)
 
   @skip_blanks()

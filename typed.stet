@@ -12,6 +12,16 @@ pub spec fn is_typed_as(text: [u8], angle: Angle) -> Bool {
     and angle.tenths() == part_typed(text, :tenths, :degrees)
 }
 
+// Whether the text begins and ends with the bearing's compass points, and has its angle.
+pub spec fn is_bearing_typed_as(text: [u8], bearing: Bearing) -> Bool {
+  is_typed_as(text, bearing.angle) and match bearing.quadrant {
+    :north_east => begins(text, "n") and ends_in_point(text, "east")
+    :south_east => begins(text, "s") and ends_in_point(text, "east")
+    :south_west => begins(text, "s") and ends_in_point(text, "west")
+    :north_west => begins(text, "n") and ends_in_point(text, "west")
+  }
+}
+
 // What the text gives for one part. Its first number is in the column `next`, unless it has a mark.
 spec fn part_typed(text: [u8], part: Column, next: Column) -> Int {
   decreases text.size
@@ -82,6 +92,28 @@ spec fn column_marked(text: [u8]) -> Column? {
 spec fn begins(text: [u8], word: [u8]) -> Bool {
   word.size <= text.size
     and every i in 0..word.size { text[i].lower_ascii() == word[i].lower_ascii() }
+}
+
+// Whether the text ends in this name, or its initial with or without a period.
+spec fn ends_in_point(text: [u8], name: [u8]) -> Bool {
+  name.size > 0 and (ends(text, name) or ends(text, [name[0]]) or ends(text, [name[0], '.']))
+}
+
+spec fn ends(text: [u8], word: [u8]) -> Bool {
+  word.size <= text.size and begins(text[text.size - word.size..], word)
+}
+
+spec fn is_word(name: [u8]) -> Bool {
+  name.size > 0 and every byte in name { byte.is_letter() }
+}
+
+// Whether the text has this compass point and no number before its rest.
+spec fn skips_point(text: [u8], rest: [u8], name: [u8]) -> Bool {
+  name.size > 0
+    and text.ends_with(rest)
+    and from_first_digit(rest) == from_first_digit(text)
+    and begins(text.trim_start_chars(blanks), [name[0]])
+    and if rest.size == 0 and not blanks.has(text[text.size - 1]) { ends_in_point(text, name) }
 }
 
 spec fn from_first_digit(text: [u8]) -> [u8] {
