@@ -63,6 +63,19 @@ pub fn Bearing.azimuth(self) -> Angle {
   }
 }
 
+// A bearing comes back from its azimuth as it was written, unless it's a cardinal point, which can
+// be written from either side.
+pub proof fn bearing_comes_back(bearing: Bearing) {
+  spec back = bearing.azimuth().bearing()
+
+  claim back.angle == bearing.angle
+  claim if Angle(0) < bearing.angle < Angle(90) { back.quadrant == bearing.quadrant }
+
+  order_is_by_size(back.angle, bearing.angle)
+  order_is_by_size(Angle(0), bearing.angle)
+  order_is_by_size(bearing.angle, Angle(90))
+}
+
 // Prints as S 46°34'47.8" E.
 Bearing is Shown {
   fn text(self) -> Text {
