@@ -152,7 +152,6 @@ fn rounded_product(whole: Int, fraction: [u8], factor: Int) -> Int {
 
   down = whole * factor + carry
   rounds_up = first_place > 5 or (first_place == 5 and (has_more or down % 2 == 1))
-  proof nearest_by_remainder(down, left, scale)
   down + Int(rounds_up)
 }
 
@@ -165,10 +164,4 @@ proof fn first_digit_leads(digits: [u8]) {
   require digits.size > 0
   claim value_of_digits(digits, 10)
     == digit_of(digits[0]) * 10.power(digits.size - 1) + value_of_digits(digits[1..], 10)
-}
-
-proof fn nearest_by_remainder(down: Int, left: Int, scale: Int) {
-  require down >= 0, 0 <= left < scale
-  claim nearest_to(down * scale + left, scale)
-    == down + Int(2 * left > scale or (2 * left == scale and down % 2 == 1))
 }

@@ -73,7 +73,6 @@ pub proof fn bearing_comes_back(bearing: Bearing) {
 
   order_is_by_size(back.angle, bearing.angle)
   order_is_by_size(Angle(0), bearing.angle)
-  order_is_by_size(bearing.angle, Angle(90))
 }
 
 // Prints as S 46°34'47.8" E.

@@ -173,7 +173,6 @@ fn Scanner.skip_blanks(edit self) {
   claim @rest == (old @rest).trim_start_chars(blanks)
   claim from_first_digit(@rest) == from_first_digit(old @rest)
 
-  proof skips_no_number(@rest, @rest.skip(0, blanks))
   @rest = @rest.trim_start()
 }
 
