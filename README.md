@@ -61,16 +61,22 @@ On one x86-64 core, bench/main.stet measures about 2 ns for a sum (10 ns by coun
 ## What's proved
 
 - Sums and differences are exact, apart from wrapping through north. In each step that's shown, the column balances and takes up the carry of the one before, and the steps give the same answer.
-- A printed `Angle` or `Sweep` never has sixty minutes or sixty seconds.
-- An azimuth that's turned into a `Bearing` and back is unchanged, and the bearing's angle is at most 90°.
+- Every character of a printed working is what its two angles give on paper. on_paper.stet says what that is.
+- A printed `Angle`, `Sweep`, `Arc` or `Bearing`, in marks or in words, has the right digits, sign and compass points, and never has sixty minutes or sixty seconds. That holds for `text_in` too, whose decimals are rounded to the nearest last place.
+- If a typed angle or bearing is accepted, each of its parts is the number that was typed with that mark or in that place. None is carried, dropped or rounded, and a bearing's quadrant is the one that was typed. typed.stet says what that means.
+- If a decimal is accepted, it's less than a whole turn, and is read as the nearest tenth of a second, however many digits it has. A tie goes to the even tenth.
+- An azimuth that's turned into a `Bearing` and back is unchanged, and the bearing's angle is at most 90°. A bearing that's turned into an azimuth and back is unchanged too, except that a cardinal point may be written from its other side.
 - An overlap has every direction that's in both arcs and no other, and its two pieces share none.
-- Adjusted corners add up exactly to the required total. Their corrections differ by at most a tenth of a second, are the ones reported, and never go the wrong way.
-- A loop outside the tolerance is refused, and a refusal changes no corner. A loop of three or more corners that's within the tolerance is balanced, provided that each corner could take the whole correction without passing 0° or 360°.
-- Arithmetic, steps, arcs, reading and balancing allocate nothing. Printing does.
+- A `Closing` has the loop's true measured total, required total and misclosure. Its corrections add up to exactly the opposite of that misclosure, differ by at most a tenth of a second, and never go the wrong way. The odd tenths go to the first corners.
+- `balance` moves each corner by its correction, so the adjusted corners add up exactly to the required total.
+- A loop is refused if and only if it has fewer than three corners, is outside the tolerance, or has a corner that its correction would take below 0° or up to 360°. The refusal gives the true misclosure, or the index of the first such corner, and changes no corner.
+- Arithmetic, steps, arcs, reading and balancing allocate nothing. Printing does. The compiler checks this in the package's own native builds, and not in a program that imports it.
 - No call panics if its arguments are in range, whatever text it's given.
 
 ## What's only tested, or checked as it runs
 
-- What text is read as, the rounding of decimals, and the rest of what's printed, including a bearing's text and the wording of a working. test/every_angle.stet prints all 12,960,000 angles, and reads each back from every notation.
-- Which corners get the odd tenths, and exactly which loops are refused for a corner near 0° or 360°. Those are compared with a model that deals the error out a tenth at a time.
+- Which texts are accepted, and the reason that's given for refusing one. The proofs about reading would allow a reader that refused good text, or that passed over a stray sign or letter. tests/typing.tests compares angles and bearings with a model, on every way of joining up to three numbers from a list of marks and separators, and on generated entries with slips. For decimals, every whole number of each unit is read, and the refusals are checked by examples.
+- That what's printed is accepted again, and gives the same direction. test/every_angle.stet prints all 12,960,000 angles, and reads each back from every notation.
+- How an `Overlap` is printed, and the messages of errors, apart from the one that gives a misclosure. Each has an example.
+- The optimized vector loops. The proofs are about the source, so test/large_loop.stet balances loops of up to half a million corners in a built program.
 - An argument that's out of range panics: a part given to `Angle(…)`, a count given to `Angle.from_tenths`, an index given to `correction`, or a list of more than 2^39 angles.
