@@ -1,7 +1,6 @@
 // Compares what's read with a model that has no scanner. It takes the numbers out of the text, and
 // looks up what's left in a list of the shapes that an angle may have.
 
-import arrays
 import bearings { Angle, Bearing, Quadrant, ReadError }
 
 // Each shape, and the part that each of its numbers is.
@@ -54,6 +53,12 @@ fn tidied(shape: Str) -> Text {
   text.replace("#-#", "##").replace("#-#", "##")
 }
 
+// A part that's left out is 0, and one that's too long for an Int is over any limit.
+fn number_for(part: u8, parts: Str, numbers: [Text]) -> Int {
+  at = parts.find(part) else return 0
+  numbers[at].to_int() else Int.max_value()
+}
+
 fn model_reading(text: Str) -> Reading {
   var (shape, numbers) = without_numbers(text)
   var fraction = "0"
@@ -68,10 +73,9 @@ fn model_reading(text: Str) -> Reading {
   (_, parts) = shapes.first_where(((known, _)) => known == tidy) else return :nonsense
   if has_fraction and not parts.ends_with("s") { return :nonsense }
 
-  [degrees, minutes, seconds] = arrays.map(['d', 'm', 's'], (part: u8) => {
-    if parts.find(part) is some(at) { numbers[at].to_int() else Int.max_value() } else { 0 }
-  })
-
+  degrees = number_for('d', parts, numbers)
+  minutes = number_for('m', parts, numbers)
+  seconds = number_for('s', parts, numbers)
   if degrees >= 360 { return :out_of_range(:whole_turn_or_more) }
   if minutes >= 60 { return :out_of_range(:sixty_minutes_or_more) }
   if seconds >= 60 { return :out_of_range(:sixty_seconds_or_more) }
