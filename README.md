@@ -78,5 +78,5 @@ On one x86-64 core, bench/main.stet measures about 2 ns for a sum (10 ns by coun
 - Which texts are accepted, and the reason that's given for refusing one. The proofs about reading would allow a reader that refused good text, or that passed over a stray sign or letter. tests/typing.tests compares angles and bearings with a model, on every way of joining up to three numbers from a list of marks and separators, and on generated entries with slips. For decimals, every whole number of each unit is read, and the refusals are checked by examples.
 - That what's printed is accepted again, and gives the same direction. test/every_angle.stet prints all 12,960,000 angles, and reads each back from every notation.
 - How an `Overlap` is printed, and the messages of errors, apart from the one that gives a misclosure. Each has an example.
-- The optimized vector loops. The proofs are about the source, so test/large_loop.stet balances loops of up to half a million corners in a built program.
+- The optimized vector loops. The proofs are about the source, so test/large_loop.sh balances loops of up to half a million corners in an optimized build.
 - An argument that's out of range panics: a part given to `Angle(…)`, a count given to `Angle.from_tenths`, an index given to `correction`, or a list of more than 2^39 angles.
