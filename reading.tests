@@ -37,6 +37,11 @@ test "text with no clear meaning is refused" {
   expect Angle.parse(each("30'12°", "12°13°", `12 15"`, `5"6'`)) fails :not_an_angle
 }
 
+test "a decimal comma after a mark doesn't begin the next part" {
+  expect Angle.parse(each("47°38',5", "47°,5")) fails :not_an_angle
+  expect Bearing.parse("N 47°38',5 E") fails :not_an_angle
+}
+
 test "a refusal says what's wrong" {
   expect ReadError.all.map(reason => "{reason}") == [
     "that isn't an angle in this notation",
