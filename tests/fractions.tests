@@ -1,0 +1,61 @@
+// Starts from a number whose size is known, and writes its fraction in each way that people do.
+// This knows nothing of what the readers accept, so it can't share a mistake in their grammar.
+
+import bearings { Angle, Notation }
+
+// The point may be a comma, the mark may come before it, and a whole part of 0 may be left off.
+fn ways_to_write(whole: Int, fraction: Str, mark: Str) -> List<Text> {
+  var ways = List<Text>()
+  for point in [".", ","] {
+    ways.push("{whole}{point}{fraction}")
+    ways.push("{whole}{point}{fraction}{mark}")
+    ways.push("{whole}{mark}{point}{fraction}")
+  }
+
+  // Those who write a decimal comma keep the 0, so 47°,38' is two parts and not a fraction.
+  if whole == 0 { ways.push(".{fraction}{mark}") }
+  ways
+}
+
+// The size is in thousandths of a second, and what's read has to be the nearest tenth.
+fn expect_true_or_refused(text: Str, notation: Notation, size: Int) {
+  angle = Angle.parse_in(text, notation) catch _ { return }
+  if (angle.in_tenths() * 100 - size).abs() > 50 { panic("{text} was read as {angle}") }
+}
+
+// Tries each fraction of up to two places. The earlier parts' size and the unit are in tenths.
+fn expect_fractions_after(before: Str, size_before: Int, unit: Int, marks: [Str]) {
+  for whole in [0, 5, 38] {
+    for hundredths in 0..100 {
+      size = size_before * 100 + (whole * 100 + hundredths) * unit
+      fraction = hundredths.zero_pad(2).trim_suffix("0")
+      for text in marks.flat_map(mark => ways_to_write(whole, fraction, mark)) {
+        expect_true_or_refused(before + text, :azimuth, size)
+        expect_true_or_refused("N {before}{text} E", :quadrant, size)
+      }
+    }
+  }
+}
+
+test "a fraction of a degree is read at its true size, or refused" {
+  expect_fractions_after("", 0, 36_000, ["°", "º", " degrees"])
+}
+
+test "a fraction of a minute is read at its true size, or refused" {
+  before = each("47°", "47-", "47 degrees, ")
+  expect_fractions_after(before, Angle(47).in_tenths(), 600, ["'", "′", "’", " minutes"])
+}
+
+test "a fraction of a second is read at its true size, or refused" {
+  before = each("47°38'", "47 38 ")
+  expect_fractions_after(before, Angle(47, 38).in_tenths(), 10, [`"`, "''", "”", " seconds"])
+}
+
+test "a fraction of a decimal unit is read at its true size, or refused" (whole: u8, places: u8) {
+  (notation, unit, mark) =
+    each((Notation.decimal_degrees, 36_000, "°"), (:gons, 32_400, " gon"), (:mils, 2025, " mil"))
+  hundredths = Int(places % 100)
+  for text in ways_to_write(whole, hundredths.zero_pad(2), mark) {
+    expect_true_or_refused(text, notation, (Int(whole) * 100 + hundredths) * unit)
+  }
+}
