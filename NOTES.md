@@ -20,7 +20,8 @@
 - A loop is refused if a corner's correction would take it below 0° or up to 360°. No other way of sharing the error is tried. The error holds the corner's index from 0, and its message counts from 1.
 - Sixty minutes, sixty seconds and 360° are refused on input, and not carried. So are seconds that are finer than a tenth.
 - In degrees, minutes and seconds, only the seconds may have a fraction, since 45.30 has two common meanings. A bare number is degrees, so a tolerance in seconds needs its mark, as in `30"`.
-- A dash or a colon may follow a bare number, and a comma may come straight after a mark, if another number comes next. A period straight after a compass initial belongs to it, so `N.5E` is N 5° E.
+- A dash or a colon may follow a bare number, and a comma may come straight after a mark, if another number comes next. That number needs a blank before it or a mark after it, since `47°38',5` is 38.5' to those who write a decimal comma.
+- A period straight after a compass initial belongs to it, so `N.5E` is N 5° E.
 - Decimal degrees and gons are printed to five places, and mils to four.
 - Decimal degrees, gons and mils (6400 to the turn) are rounded to the nearest tenth of a second, with a tie going to the even tenth. One that rounds up to a whole turn is north.
 - The cardinal points are printed as N 0° E, N 90° E, S 0° E and N 90° W, and are read from either side.

@@ -70,7 +70,7 @@ fn Scanner.angle(edit self) -> Angle fails ReadError {
   claim (old @rest).ends_with(@rest)
 
   var degrees: Degrees = 0, minutes: Minutes = 0, seconds: Seconds = 0, tenths: Tenths = 0
-  var next = Column.degrees, may_skip = true
+  var next = Column.degrees, may_skip = true, needs_mark = false
   for done in 0..3 {
     invariant Int(next) <= Int(Column.degrees) - done and seconds == 0 and tenths == 0
     invariant is_read_up_to(old @rest, @rest, next, degrees, minutes)
@@ -78,6 +78,7 @@ fn Scanner.angle(edit self) -> Angle fails ReadError {
 
     number = @numeral()
     mark = @unit_mark()
+    if needs_mark and mark is none { fail ReadError.not_an_angle }
     column = mark else next
     if Int(column) > Int(next) or (column != next and not may_skip) { fail ReadError.not_an_angle }
 
@@ -103,8 +104,11 @@ fn Scanner.angle(edit self) -> Angle fails ReadError {
     // In 12 15", the 12 could be degrees or minutes.
     may_skip = mark is not none
     has_separator = if mark is none { @accept("-") or @accept(":") } else { @accept(",") }
+
+    // 47°38',5 is 38.5 minutes to those who write a decimal comma, and 47°38',5" has five seconds.
+    needs_mark = mark is not none and has_separator and @is_at_digit()
     @skip_blanks()
-    if not has_separator and not (@rest.first() is some(byte) and byte.is_digit()) { break }
+    if not has_separator and not @is_at_digit() { break }
   }
 
   Angle(degrees, minutes, seconds, tenths)
@@ -168,6 +172,8 @@ fn Scanner.accept(edit self, word: Str) -> Bool {
   @rest = @rest[word.size..]
   true
 }
+
+fn Scanner.is_at_digit(self) -> Bool { @rest.first() is some(byte) and byte.is_digit() }
 
 fn Scanner.skip_blanks(edit self) {
   claim @rest == (old @rest).trim_start_chars(blanks)

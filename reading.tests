@@ -8,6 +8,8 @@ test "an angle is read however it's written" {
     "47°38'52.7",
     "47-38-52.7",
     "47:38:52.7",
+    `47°,38',52.7"`,
+    "47°, 38', 52.7",
     "47 38 52.7",
     "47 Degrees, 38 minutes, 52.7 SECONDS",
   )

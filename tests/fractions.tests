@@ -20,7 +20,7 @@ fn ways_to_write(whole: Int, fraction: Str, mark: Str) -> List<Text> {
 // The size is in thousandths of a second, and what's read has to be the nearest tenth.
 fn expect_true_or_refused(text: Str, notation: Notation, size: Int) {
   angle = Angle.parse_in(text, notation) catch _ { return }
-  if (angle.in_tenths() * 100 - size).abs() > 50 { panic("{text} was read as {angle}") }
+  expect (angle.in_tenths() * 100 - size).abs() <= 50
 }
 
 // Tries each fraction of up to two places. The earlier parts' size and the unit are in tenths.

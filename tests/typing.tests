@@ -49,7 +49,10 @@ fn tidied(shape: Str) -> Text {
   for mark in second_marks { text = text.replace(mark, `"`) }
   for mark in minute_marks { text = text.replace(mark, "'") }
   for mark in degree_marks { text = text.replace(mark, "°") }
-  text = text.replace(" ", "").replace(":", "-").replace("°,#", "°#").replace("',#", "'#")
+
+  // A number that touches a comma is a ! until it's found to have a mark.
+  text = text.replace(",#", ",!").replace(" ", "").replace("!'", "#'").replace(`!"`, `#"`)
+  text = text.replace(":", "-").replace("°,#", "°#").replace("',#", "'#")
   text.replace("#-#", "##").replace("#-#", "##")
 }
 
@@ -123,11 +126,13 @@ const joints = [
   "x",
   "°",
   " ° ",
+  "°,",
   "°, ",
   "° ,",
   "°-",
   "'",
   "',",
+  "', ",
   "''",
   "' '",
   `"`,
