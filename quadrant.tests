@@ -42,6 +42,11 @@ test "what isn't a bearing is refused" {
   expect Bearing.parse("N 44°60' E") fails :sixty_minutes_or_more
 }
 
+test "a slip in the angle isn't blamed on the compass points" {
+  text = each(`N 45°30'15,5" E`, `N 45°-30'-15" E`, "N45d30mE", "South 45 deg West")
+  expect Bearing.parse(text) fails :not_an_angle
+}
+
 test "a printed bearing reads back the same" (count: AngleInTenths) {
   bearing = Angle.from_tenths(count).bearing()
   expect Bearing.parse("{bearing}") == bearing
