@@ -110,7 +110,19 @@ fn expect_as_model(
     :nonsense => {
       expect Angle.parse(text) fails _
       expect Bearing.parse(bearing) fails _
+      expect_same_refusal(text)
     }
+  }
+}
+
+// Between two good compass points, a bad angle is refused just as it would be alone.
+fn expect_same_refusal(text: Str) {
+  _ = Angle.parse(text) catch reason {
+    for bearing in ["N{text}W", "south {text} East", "S. {text} e. "] {
+      expect Bearing.parse(bearing) fails reason
+    }
+
+    return
   }
 }
 
@@ -228,6 +240,17 @@ fn spellings(point: Str) -> List<Text> {
     " {word} ",
     word.upper_ascii(),
   ])
+}
+
+test "a good angle that lacks a compass point is refused for that" (
+  parts: [Typed; 3],
+  decimals: u8?,
+) {
+  text = entry(parts, decimals)
+  if model_reading(text) is not :angle(_) { return }
+  for bearing in [text, "N {text}", "{text} E", "N {text} S", "E {text} N", "N {text} E 5"] {
+    expect Bearing.parse(bearing) fails :not_a_bearing
+  }
 }
 
 test "every spelling of the compass points gives their quadrant" {
