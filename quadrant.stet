@@ -139,9 +139,17 @@ pub fn Bearing.parse(text: Str) -> Bearing fails ReadError {
   var scanner = Scanner { rest: text.trim() }
   from_north = scanner.is_first_of("north", "south")
   angle = scanner.angle()
-  toward_east = scanner.is_first_of("east", "west")
-  if not scanner.rest.is_empty() { fail ReadError.not_a_bearing }
+  ending = scanner.rest
+  toward_east = scanner.is_first_of("east", "west") catch _ { fail refusal_of(ending) }
+  if not scanner.rest.is_empty() { fail refusal_of(ending) }
   Bearing.of(quadrant_of(from_north, toward_east), angle) else fail ReadError.past_ninety_degrees
+}
+
+// Why what follows the angle isn't just a compass point. If it ends in one, the slip comes earlier.
+fn refusal_of(ending: [u8]) -> ReadError {
+  points = ["east", "e", "e.", "west", "w", "w."]
+  has_point = points.any(point => ending.last_items(point.size).equals_no_case_ascii(point))
+  if has_point { :not_an_angle } else { :not_a_bearing }
 }
 
 table quadrant_of(from_north: Bool, toward_east: Bool) -> Quadrant {

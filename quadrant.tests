@@ -36,8 +36,8 @@ test "a bearing just short of a whole degree isn't rounded up to sixty" {
 }
 
 test "what isn't a bearing is refused" {
-  expect Bearing.parse(each("", "45", "E 45 N", "N 45", "N 45 S", "N 45 EW")) fails :not_a_bearing
-  expect Bearing.parse(each("N E", "N -45 E", "N 45.5 E")) fails :not_an_angle
+  expect Bearing.parse(each("", "45", "E 45 N", "N 45", "N 45 S", "N 45 ES")) fails :not_a_bearing
+  expect Bearing.parse(each("N E", "N -45 E", "N 45.5 E", "N 45 EW")) fails :not_an_angle
   expect Bearing.parse(`N 90°00'00.1" E`) fails :past_ninety_degrees
   expect Bearing.parse("N 44°60' E") fails :sixty_minutes_or_more
 }
