@@ -26,6 +26,11 @@ fn expect_true_or_refused(text: Str, notation: Notation, size: Int) {
 // Tries each fraction of up to two places. The earlier parts' size and the unit are in tenths.
 fn expect_fractions_after(before: Str, size_before: Int, unit: Int, marks: [Str]) {
   for whole in [0, 5, 38] {
+    // The entry is good without its fraction, so that's the only thing to refuse.
+    for mark in marks {
+      expect Angle.parse("{before}{whole}{mark}").in_tenths() == size_before + whole * unit
+    }
+
     for hundredths in 0..100 {
       size = size_before * 100 + (whole * 100 + hundredths) * unit
       fraction = hundredths.zero_pad(2).trim_suffix("0")
