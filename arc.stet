@@ -37,6 +37,13 @@ pub fn Arc.intersect(self, other: Arc) -> Overlap {
       and every direction: Angle { not (first.covers(direction) and second.covers(direction)) }
   }
 
+  // No piece is cut in two, or ends anywhere that the caller didn't name.
+  claim match result {
+    :apart => true
+    :one(piece) => piece.has_ends_of(self, other)
+    :two(first, second) => first.has_ends_of(self, other) and second.has_ends_of(self, other)
+  }
+
   claim never allocates
 
   // Each piece begins where one arc begins inside the other.
@@ -71,6 +78,10 @@ pub spec fn Overlap.covers(self, direction: Angle) -> Bool {
     :one(arc) => arc.covers(direction)
     :two(first, second) => first.covers(direction) or second.covers(direction)
   }
+}
+
+spec fn Arc.has_ends_of(self, a: Arc, b: Arc) -> Bool {
+  (@from == a.from or @from == b.from) and (@to == a.to or @to == b.to)
 }
 
 // It doesn't matter which arc comes first.
