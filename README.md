@@ -64,7 +64,7 @@ On one x86-64 core, bench/main.stet measures about 2 ns for a sum (10 ns by coun
 - Every character of a printed working is what its two angles give on paper. on_paper.stet says what that is.
 - A printed `Angle`, `Sweep`, `Arc` or `Bearing`, in marks or in words, has the right digits, sign and compass points, and never has sixty minutes or sixty seconds. That holds for `text_in` too, whose decimals are rounded to the nearest last place.
 - If a typed angle or bearing is accepted, each of its parts is the number that was typed with that mark or in that place. None is carried, dropped or rounded, and a bearing's quadrant is the one that was typed. typed.stet says what that means.
-- If a decimal is accepted, it's less than a whole turn, and is read as the nearest tenth of a second, however many digits it has. A tie goes to the even tenth.
+- If a decimal is accepted, it's the only number in the text, is less than a whole turn, and is read as the nearest tenth of a second, however many digits it has. A tie goes to the even tenth.
 - An azimuth that's turned into a `Bearing` and back is unchanged, and the bearing's angle is at most 90°. A bearing that's turned into an azimuth and back is unchanged too, except that a cardinal point may be written from its other side.
 - An overlap has every direction that's in both arcs and no other, and its two pieces share none. Each piece starts where one of the arcs starts, and ends where one ends.
 - A `Closing` has the loop's true measured total, required total and misclosure. Its corrections add up to exactly the opposite of that misclosure, differ by at most a tenth of a second, and never go the wrong way. The odd tenths go to the first corners.

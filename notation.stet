@@ -98,10 +98,13 @@ fn decimal_text(angle: Angle, unit: Unit) -> Text {
   "{rounded / scale}.{(rounded % scale).zero_pad(unit.places)}{unit.symbol}"
 }
 
-// Whether the text begins with a decimal that's less than a turn, and this is the nearest angle.
+// Whether the text begins with a decimal that's less than a turn and has no other number, and this
+// is the nearest angle.
 pub spec fn is_decimal_of(text: [u8], unit_tenths: Int, angle: Angle) -> Bool {
   whole = value_of_digits(digits_in(text), 10)
-  whole * unit_tenths < 12_960_000
+  digits_in(text).size > 0
+    and from_first_digit(after_number(text)).size == 0
+    and whole * unit_tenths < 12_960_000
     and angle.in_tenths() == nearest_product(whole, fraction_in(text), unit_tenths) % 12_960_000
 }
 
