@@ -4,6 +4,11 @@
 - **Which corners get the odd tenths?** Hand methods differ, and some go by the lengths of the sights, which this package isn't given. Here the first corners in the list get them.
 - **Which bearing notations?** The spec names none. Here they are azimuths from north and from south, quadrant bearings in marks and in words, decimal degrees, gons and mils.
 - **Which loops?** Here a loop's corners are all interior or all exterior angles. Deflection angles have to be turned into one of those first.
+- **Is `N.5E` five degrees, or half of one?** Here it's five, since old deeds write `N.45E.`. Refusing it would be safer for someone who meant a fraction, and would refuse those deeds.
+- **Should more of the ways that deeds and plats are written be read?** `N 47°-38'-52" E`, `N47d38m52sE`, `47 deg 38 min`, `North 45 degrees, East`, `Due North`, and text with a non-breaking space or `’’` for seconds are all refused.
+- **Should a typed tolerance need its mark?** `Angle.parse("30")` is 30°, so a user who means 30" gets a triangle that's 20° out balanced. `balance` sets no upper limit on a tolerance.
+- **Is an arc of the whole circle needed?** There's none. An arc from north to north is that one direction, so someone who means "all around" gets almost no overlaps.
+- **Should a corner at 0° stop a loop that's within the tolerance?** Here it does if its correction is negative, as with 90°, 90°00'00.4" and 0°. The other corners could take its share, but the corrections might then differ by more than a tenth.
 
 ## Rules that must always hold
 1. My sums and differences agree with the hand calculation to the last tenth of a second, and the carries that I'm shown are the ones I'd make on paper.
@@ -24,6 +29,7 @@
 - A period straight after a compass initial belongs to it, so `N.5E` is N 5° E.
 - Decimal degrees and gons are printed to five places, and mils to four.
 - Decimal degrees, gons and mils (6400 to the turn) are rounded to the nearest tenth of a second, with a tie going to the even tenth. One that rounds up to a whole turn is north.
-- The cardinal points are printed as N 0° E, N 90° E, S 0° E and N 90° W, and are read from either side.
+- The cardinal points are printed as N 0° E, N 90° E, S 0° E and N 90° W, and are read from either side. `==` compares bearings as they're written, so N 90° E and S 90° E differ. Their azimuths are equal.
+- A bearing with a slip in its angle is refused for the same reason as that angle alone.
 - An arc whose ends are equal is one direction, and not the whole circle. Arcs that only touch overlap in that one direction.
 - A working shows a column's total before it's carried, as in "59 + 1 = 60, so write 0 and carry 1". That's a bare number, and is never printed as an angle.

@@ -70,12 +70,12 @@ On one x86-64 core, bench/main.stet measures about 2 ns for a sum (10 ns by coun
 - A `Closing` has the loop's true measured total, required total and misclosure. Its corrections add up to exactly the opposite of that misclosure, differ by at most a tenth of a second, and never go the wrong way. The odd tenths go to the first corners.
 - `balance` moves each corner by its correction, so the adjusted corners add up exactly to the required total.
 - A loop is refused if and only if it has fewer than three corners, is outside the tolerance, or has a corner that its correction would take below 0° or up to 360°. The refusal gives the true misclosure, or the index of the first such corner, and changes no corner.
-- Arithmetic, steps, arcs, reading and balancing allocate nothing. Printing does. The compiler checks this in the package's own native builds, and not in a program that imports it.
+- Arithmetic, steps, arcs, reading and balancing allocate nothing. Printing does. The compiler checks this in the package's own native builds, and not in a program that imports it. To have it checked there, put `claim never allocates` on the function that calls the package.
 - No call panics if its arguments are in range, whatever text it's given.
 
 ## What's only tested, or checked as it runs
 
-- Which texts are accepted, and the reason that's given for refusing one. The proofs about reading would allow a reader that refused good text, or that passed over a stray sign or letter. tests/typing.tests compares angles and bearings with a model, on every way of joining up to three numbers from a list of marks and separators, and on generated entries with slips. For decimals, every whole number of each unit is read, and the refusals are checked by examples.
+- Which texts are accepted, and the reason that's given for refusing one. The proofs about reading would allow a reader that refused good text, or that passed over a stray sign, letter or comma. tests/typing.tests compares angles and bearings with a model, on every way of joining up to three numbers from a list of marks and separators, and on generated entries with slips. For decimals, every whole number of each unit is read, and the refusals are checked by examples. tests/fractions.tests checks that a fraction is read at its true size or refused, whether it has a point or a comma, before or after its mark.
 - That what's printed is accepted again, and gives the same direction. test/every_angle.stet prints all 12,960,000 angles, and reads each back from every notation.
 - How an `Overlap` is printed, and the messages of errors, apart from the one that gives a misclosure. Each has an example.
 - The optimized vector loops. The proofs are about the source, so test/large_loop.sh balances loops of up to half a million corners in an optimized build.
