@@ -7,6 +7,7 @@ part arithmetic
 part working
 part on_paper
 part reading
+part tolerance
 part typed
 part quadrant
 part notation
