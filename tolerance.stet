@@ -2,4 +2,8 @@
 
 part of bearings
 
-pub fn Angle.parse_tolerance(text: Str) -> Angle fails ReadError { Angle.parse(text) }
+pub fn Angle.parse_tolerance(text: Str) -> Angle fails ReadError {
+  claim if succeeds { is_tolerance_typed_as(text.bytes.trim(), result) }
+
+  Angle.parse(text)
+}

@@ -12,6 +12,17 @@ pub spec fn is_typed_as(text: [u8], angle: Angle) -> Bool {
     and angle.tenths() == part_typed(text, :tenths, :degrees)
 }
 
+// Whether the first number has a mark, and the tolerance is as large as all the parts together.
+pub spec fn is_tolerance_typed_as(text: [u8], tolerance: Angle) -> Bool {
+  column_marked(after_number(text).trim_start_chars(blanks)) is not none
+    and is_unambiguous(text, :degrees)
+    and tolerance.in_tenths()
+      == part_typed(text, :degrees, :degrees) * 36_000
+        + part_typed(text, :minutes, :degrees) * 600
+        + part_typed(text, :seconds, :degrees) * 10
+        + part_typed(text, :tenths, :degrees)
+}
+
 // Whether the text begins and ends with the bearing's compass points, and has its angle.
 pub spec fn is_bearing_typed_as(text: [u8], bearing: Bearing) -> Bool {
   is_typed_as(text, bearing.angle) and match bearing.quadrant {
