@@ -2,6 +2,7 @@
 
 ## Open questions about the spec
 - **Is `N 47d38m52 SE` a slip?** After a part that's marked `m`, an `s` marks seconds, and a blank may come before any mark. So it's read as N 47°38'52" E, though `N 45 SE` is refused.
+- **Should a tolerance's later numbers need marks too?** Only the first does, so `1'30` is 1'30", and `0°30` is 30', by its place. Someone who meant 30" by that gets sixty times as much.
 
 ## Rules that must always hold
 1. My sums and differences agree with the hand calculation to the last tenth of a second, and the carries that I'm shown are the ones I'd make on paper.
@@ -20,8 +21,9 @@
 - A misclosure that's exactly the tolerance is accepted. The tolerance is for the whole loop, and not for each corner.
 - A misclosure is the measured total less the required one, and isn't wrapped, so a loop that's out by a whole turn is refused.
 - A loop is refused if a corner's correction would take it below 0° or up to 360°, even if it's within the tolerance. No other way of sharing the error is tried. The error holds the corner's index from 0, and its message counts from 1.
-- Sixty minutes, sixty seconds and 360° are refused on input, and not carried. So are seconds that are finer than a tenth.
-- In degrees, minutes and seconds, only the seconds may have a fraction, since 45.30 has two common meanings. A bare number is degrees, so a tolerance in seconds needs its mark, as in `30"`.
+- Sixty minutes, sixty seconds and 360° are refused in an angle or a bearing, and not carried. So are seconds that are finer than a tenth.
+- In degrees, minutes and seconds, only the seconds may have a fraction, since 45.30 has two common meanings. In an angle, a bare number is degrees.
+- A typed tolerance is read as an angle is, with two differences. Its first number must have a mark, as in `30"`. And a single number of seconds or of minutes may be sixty or more, and is carried, if it's less than a whole turn. `balance` itself takes any tolerance.
 - A dash or a colon may follow a bare number, and a comma may come straight after a mark, if another number comes next. That number needs a blank before it or a mark after it, since `47°38',5` is 38.5' to those who write a decimal comma.
 - A dash may come straight after a mark, if the next number has its own mark, as in `47°-38'`.
 - `and` may come between two parts that both have marks. A comma before it goes straight after the mark, like any other.

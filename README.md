@@ -20,7 +20,7 @@ fn main() {
 
   // Balance a triangle, or fail if it's more than 10" out.
   var corners = ["59-59-58", "60-00-03", "60-00-04"].map(entry => Angle.parse(entry))
-  closing = balance(edit corners, :interior, Angle(0, 0, 10))
+  closing = balance(edit corners, :interior, Angle.parse_tolerance(`10"`))
   Console.print("{closing.misclosure()} out")  // 0°00'05.0" out
   Console.print("{corners}")  // [59°59'56.3", 60°00'01.3", 60°00'02.4"]
 
@@ -50,6 +50,7 @@ demo/main.stet is a longer example. Build and run it with `stet build demo/main.
 | Convert notations | `a.text_in(notation)` and `Angle.parse_in(text, notation)`, with `:azimuth`, `:south_azimuth`, `:quadrant`, `:words`, `:decimal_degrees`, `:gons` or `:mils` |
 | Use arcs | `Arc(from, to)` runs clockwise and includes both ends. It has `width()`, `contains(a)` and `intersect(other)`, which gives `:apart`, `:one(arc)` or `:two(first, second)`. |
 | Check a loop | `Closing.of(corners, side)` has `measured`, `required`, `misclosure()` and `correction(index)`. The side is `:interior` or `:exterior`. |
+| Read a tolerance | `Angle.parse_tolerance(text)` refuses `30`, which `Angle.parse` would take for 30°. It also reads `90"` and `75'`. |
 | Balance a loop in place | `balance(edit corners, side, tolerance)` returns that `Closing`, or fails with a `LoopError`. |
 
 ## How it works

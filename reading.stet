@@ -10,6 +10,7 @@ pub type ReadError =
   | finer_than_a_tenth
   | not_a_bearing
   | past_ninety_degrees
+  | tolerance_without_mark
 
 ReadError is Shown {
   fn text(self) -> Text {
@@ -21,12 +22,14 @@ ReadError is Shown {
       :finer_than_a_tenth => "the seconds can't be finer than a tenth"
       :not_a_bearing => "a bearing must begin with north or south, and end with east or west"
       :past_ninety_degrees => "a bearing's angle can't be more than ninety degrees"
+      :tolerance_without_mark => `a tolerance's first number must have a mark, as in 30"`
     }
   }
 }
 
 // Reads degrees, minutes and seconds, as in 47°38'52.7", 47-38-52.7, 47 38 52.7 or
 // 47 degrees 38 minutes. Parts may be left off the end, or anywhere if the others have their marks.
+// A bare number is degrees, so read a tolerance with Angle.parse_tolerance.
 pub fn Angle.parse(text: Str) -> Angle fails ReadError {
   claim if succeeds { is_typed_as(text.bytes.trim(), result) }
   claim never allocates

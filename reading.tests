@@ -53,6 +53,7 @@ test "a refusal says what's wrong" {
     "the seconds can't be finer than a tenth",
     "a bearing must begin with north or south, and end with east or west",
     "a bearing's angle can't be more than ninety degrees",
+    `a tolerance's first number must have a mark, as in 30"`,
   ]
 }
 

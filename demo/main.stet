@@ -47,6 +47,6 @@ fn main() {
   show_carries()
   show_arcs()
   field_book = ["92-14-37", "131-23-43", "97-12-59", "89-03-01", "130-05-51.2"]
-  show_loop(field_book, Angle.parse(`15"`))
-  show_loop(field_book, Angle.parse(`10"`))
+  show_loop(field_book, Angle.parse_tolerance(`15"`))
+  show_loop(field_book, Angle.parse_tolerance(`10"`))
 }

@@ -30,7 +30,7 @@ const degree_marks = ["°", "º", "degrees", "degree"]
 const minute_marks = ["'", "′", "’", "minutes", "minute"]
 const second_marks = [`"`, "''", "\u{2033}", "”", "seconds", "second"]
 
-type Reading = angle(Angle) | out_of_range(ReadError) | nonsense
+type Reading = angle(Angle) | refused(ReadError) | nonsense
 
 // The text with a # for each run of digits, and those runs.
 fn without_numbers(text: Str) -> (Text, List<Text>) {
@@ -62,7 +62,7 @@ fn number_for(part: u8, parts: Str, numbers: [Text]) -> Int {
   numbers[at].to_int() else Int.max_value()
 }
 
-fn model_reading(text: Str) -> Reading {
+fn model_reading(text: Str, is_tolerance: Bool = false) -> Reading {
   var (shape, numbers) = without_numbers(text)
   var fraction = "0"
   (before, after) = shape.cut_last('#')
@@ -75,24 +75,38 @@ fn model_reading(text: Str) -> Reading {
   tidy = tidied(shape)
   (_, parts) = shapes.first_where(((known, _)) => known == tidy) else return :nonsense
   if has_fraction and not parts.ends_with("s") { return :nonsense }
+  if is_tolerance and (tidy == "#" or tidy.starts_with("##")) {
+    return :refused(:tolerance_without_mark)
+  }
 
-  degrees = number_for('d', parts, numbers)
-  minutes = number_for('m', parts, numbers)
-  seconds = number_for('s', parts, numbers)
-  if degrees >= 360 { return :out_of_range(:whole_turn_or_more) }
-  if minutes >= 60 { return :out_of_range(:sixty_minutes_or_more) }
-  if seconds >= 60 { return :out_of_range(:sixty_seconds_or_more) }
-  if fraction[1..] != "0".repeat(fraction.size - 1) { return :out_of_range(:finer_than_a_tenth) }
+  var degrees = number_for('d', parts, numbers)
+  var minutes = number_for('m', parts, numbers)
+  var seconds = number_for('s', parts, numbers)
+  if is_tolerance and parts.size == 1 {
+    (minutes, seconds) = (minutes + seconds / 60, seconds % 60)
+    (degrees, minutes) = (degrees + minutes / 60, minutes % 60)
+  }
+
+  if degrees >= 360 { return :refused(:whole_turn_or_more) }
+  if minutes >= 60 { return :refused(:sixty_minutes_or_more) }
+  if seconds >= 60 { return :refused(:sixty_seconds_or_more) }
+  if fraction[1..] != "0".repeat(fraction.size - 1) { return :refused(:finer_than_a_tenth) }
   :angle(Angle(degrees, minutes, seconds, Int(fraction[0] - '0')))
 }
 
-// Reads the text as an angle, and between two compass points as a bearing.
+// Reads the text as a tolerance, as an angle, and between two compass points as a bearing.
 fn expect_as_model(
   text: Str,
   from: Str = "N",
   toward: Str = "E",
   quadrant: Quadrant = :north_east,
 ) {
+  match model_reading(text, is_tolerance: true) {
+    :angle(tolerance) => { expect Angle.parse_tolerance(text) == tolerance }
+    :refused(reason) => { expect Angle.parse_tolerance(text) fails reason }
+    :nonsense => { expect Angle.parse_tolerance(text) fails _ }
+  }
+
   bearing = "{from}{text}{toward}"
   match model_reading(text) {
     :angle(angle) => {
@@ -103,7 +117,7 @@ fn expect_as_model(
         expect Bearing.parse(bearing) fails :past_ninety_degrees
       }
     }
-    :out_of_range(reason) => {
+    :refused(reason) => {
       expect Angle.parse(text) fails reason
       expect Bearing.parse(bearing) fails reason
     }
