@@ -52,9 +52,9 @@ pub fn Angle.parse_in(text: Str, notation: Notation) -> Angle fails ReadError {
       :azimuth => is_typed_as(text.bytes.trim(), result)
       :south_azimuth => is_typed_as(text.bytes.trim(), result.reversed())
       :quadrant | :words => Bearing.parse(text).azimuth() == result
-      :decimal_degrees => is_decimal_of(text.bytes.trim(), 36_000, result)
-      :gons => is_decimal_of(text.bytes.trim(), 32_400, result)
-      :mils => is_decimal_of(text.bytes.trim(), 2025, result)
+      :decimal_degrees => is_decimal_of(text.bytes.trim(), 36_000, "°", result)
+      :gons => is_decimal_of(text.bytes.trim(), 32_400, "gon", result)
+      :mils => is_decimal_of(text.bytes.trim(), 2025, "mil", result)
     }
   }
 
@@ -98,19 +98,29 @@ fn decimal_text(angle: Angle, unit: Unit) -> Text {
   "{rounded / scale}.{(rounded % scale).zero_pad(unit.places)}{unit.symbol}"
 }
 
-// Whether the text begins with a decimal that's less than a turn and has no other number, and this
-// is the nearest angle.
-pub spec fn is_decimal_of(text: [u8], unit_tenths: Int, angle: Angle) -> Bool {
+// Whether the text is a decimal that's less than a turn, with nothing else but its own unit, and
+// this is the nearest angle.
+pub spec fn is_decimal_of(text: [u8], unit_tenths: Int, symbol: [u8], angle: Angle) -> Bool {
   whole = value_of_digits(digits_in(text), 10)
   digits_in(text).size > 0
-    and from_first_digit(after_number(text)).size == 0
+    and is_unit_or_nothing(after_number(text).trim_start_chars(blanks), symbol)
     and whole * unit_tenths < 12_960_000
     and angle.in_tenths() == nearest_product(whole, fraction_in(text), unit_tenths) % 12_960_000
 }
 
+// A unit that's a word may be plural.
+spec fn is_unit_or_nothing(text: [u8], symbol: [u8]) -> Bool {
+  text.size == 0 or spells(text, symbol) or (is_word(symbol) and spells(text, symbol + "s"))
+}
+
 fn parse_decimal(text: Str, unit: Unit) -> Angle fails ReadError {
   claim if succeeds {
-    is_decimal_of(text.bytes.trim(), tenths_per_turn / unit.per_turn, result)
+    is_decimal_of(
+      text.bytes.trim(),
+      tenths_per_turn / unit.per_turn,
+      unit.symbol.bytes.trim(),
+      result,
+    )
   }
 
   var scanner = Scanner { rest: text.trim() }

@@ -65,6 +65,41 @@ test "a decimal with another unit, or with more after it, is refused" {
   expect Angle.parse_in("1°s", :decimal_degrees) fails :not_an_angle
 }
 
+test "a decimal with a sign, a comma or a compass point is refused" {
+  text = each("45.5° W", "45.5-", "45.5,", "+45.5")
+  expect Angle.parse_in(text, :decimal_degrees) fails :not_an_angle
+  expect Angle.parse_in("50 gon W", :gons) fails :not_an_angle
+  expect Angle.parse_in("800 W", :mils) fails :not_an_angle
+}
+
+test "no stray character is passed over, wherever it is around a decimal" {
+  (notation, symbol) = each(
+    (Notation.decimal_degrees, "°"),
+    (:gons, "gon"),
+    (:gons, "gons"),
+    (:mils, "mil"),
+    (:mils, "mils"),
+  )
+
+  for byte in u8('!')..=u8('~') {
+    if byte.is_digit() { continue }
+    for blank in ["", " "] {
+      stray = "{blank}{Char(byte)}{blank}"
+      for text in [
+        "{stray}45.5",
+        "{stray}45.5{symbol}",
+        "45.5{stray}",
+        "45{stray}",
+        "45.5{stray}{symbol}",
+        "45.5{symbol}{stray}",
+      ] {
+        if text.lower_ascii() is "45.5gons" | "45.5mils" { continue }
+        expect Angle.parse_in(text, notation) fails :not_an_angle
+      }
+    }
+  }
+}
+
 test "what isn't a decimal of this unit is refused" {
   expect Angle.parse_in(
     each("", "-1", "1e2", "1.", "1,5", "1 gon", "1°30'"),

@@ -105,6 +105,8 @@ spec fn begins(text: [u8], word: [u8]) -> Bool {
     and every i in 0..word.size { text[i].lower_ascii() == word[i].lower_ascii() }
 }
 
+spec fn spells(text: [u8], word: [u8]) -> Bool { text.size == word.size and begins(text, word) }
+
 // Whether the text ends in this name, or its initial with or without a period.
 spec fn ends_in_point(text: [u8], name: [u8]) -> Bool {
   name.size > 0 and (ends(text, name) or ends(text, [name[0]]) or ends(text, [name[0], '.']))
