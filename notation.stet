@@ -49,12 +49,12 @@ pub fn Angle.text_in(self, notation: Notation) -> Text {
 pub fn Angle.parse_in(text: Str, notation: Notation) -> Angle fails ReadError {
   claim if succeeds {
     match notation {
-      :azimuth => is_typed_as(text.bytes.trim(), result)
-      :south_azimuth => is_typed_as(text.bytes.trim(), result.reversed())
+      :azimuth => is_typed_as(trimmed(text.bytes), result)
+      :south_azimuth => is_typed_as(trimmed(text.bytes), result.reversed())
       :quadrant | :words => Bearing.parse(text).azimuth() == result
-      :decimal_degrees => is_decimal_of(text.bytes.trim(), 36_000, "°", result)
-      :gons => is_decimal_of(text.bytes.trim(), 32_400, "gon", result)
-      :mils => is_decimal_of(text.bytes.trim(), 2025, "mil", result)
+      :decimal_degrees => is_decimal_of(trimmed(text.bytes), 36_000, "°", result)
+      :gons => is_decimal_of(trimmed(text.bytes), 32_400, "gon", result)
+      :mils => is_decimal_of(trimmed(text.bytes), 2025, "mil", result)
     }
   }
 
@@ -103,7 +103,7 @@ fn decimal_text(angle: Angle, unit: Unit) -> Text {
 pub spec fn is_decimal_of(text: [u8], unit_tenths: Int, symbol: [u8], angle: Angle) -> Bool {
   whole = value_of_digits(digits_in(text), 10)
   digits_in(text).size > 0
-    and is_unit_or_nothing(after_number(text).trim_start_chars(blanks), symbol)
+    and is_unit_or_nothing(after_blanks(after_number(text)), symbol)
     and whole * unit_tenths < 12_960_000
     and angle.in_tenths() == nearest_product(whole, fraction_in(text), unit_tenths) % 12_960_000
 }
@@ -116,14 +116,14 @@ spec fn is_unit_or_nothing(text: [u8], symbol: [u8]) -> Bool {
 fn parse_decimal(text: Str, unit: Unit) -> Angle fails ReadError {
   claim if succeeds {
     is_decimal_of(
-      text.bytes.trim(),
+      trimmed(text.bytes),
       tenths_per_turn / unit.per_turn,
       unit.symbol.bytes.trim(),
       result,
     )
   }
 
-  var scanner = Scanner { rest: text.trim() }
+  var scanner = Scanner(text)
   number = scanner.numeral()
   scanner.skip_blanks()
   if scanner.accept(unit.symbol.trim()) and unit != :degree { _ = scanner.accept("s") }

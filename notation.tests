@@ -17,6 +17,22 @@ expect Angle.parse_in(each("100", "100gon", "100 Gons"), :gons) == Angle(90)
 expect Angle.parse_in("4800 mils", :mils) == Angle(270)
 expect Angle(359, 59, 59, 9).text_in(:decimal_degrees) == "359.99997°"
 
+test "a non-breaking space is a blank in every notation" (
+  count: AngleInTenths,
+  notation: Notation,
+) {
+  angle = Angle.from_tenths(count)
+  blanks = each("\u{a0}", " \u{a0}\t\u{a0} ")
+  spaced = " {angle.text_in(notation)} ".replace("°", " ° ").replace(" ", blanks)
+  expect Angle.parse_in(spaced, notation) == angle
+}
+
+expect Angle.parse_in("50\u{a0}gon", :gons) == Angle(45)
+expect Bearing.parse(`N 47° 38' 52" E`.replace(" ", "\u{a0}")).azimuth() == Angle(47, 38, 52)
+
+// The bytes of à end as a non-breaking space's do, and U+202F is a narrow one.
+expect Angle.parse(each("47à", "47\u{202f}38", "\u{a0}")) fails :not_an_angle
+
 test "rounding carries, and never leaves sixty seconds" {
   expect "{Angle.parse_in("29.999999", :decimal_degrees)}" == `30°00'00.0"`
   expect "{Angle.parse_in("29.4999999", :decimal_degrees)}" == `29°30'00.0"`

@@ -133,10 +133,10 @@ spec fn has_sixty_before(text: [u8], mark: [u8]) -> Bool {
 
 // Reads a bearing in letters or in words, with its angle in any form that Angle.parse reads.
 pub fn Bearing.parse(text: Str) -> Bearing fails ReadError {
-  claim if succeeds { is_bearing_typed_as(text.bytes.trim(), result) }
+  claim if succeeds { is_bearing_typed_as(trimmed(text.bytes), result) }
   claim never allocates
 
-  var scanner = Scanner { rest: text.trim() }
+  var scanner = Scanner(text)
   from_north = scanner.is_first_of("north", "south")
   angle = scanner.angle()
   ending = scanner.rest
@@ -177,8 +177,7 @@ fn Scanner.accept_point(edit self, name: Str) -> Bool {
   claim if result {
     skips_point(old @rest, @rest, name.bytes)
   } else {
-    @rest == (old @rest).trim_start_chars(blanks)
-      and from_first_digit(@rest) == from_first_digit(old @rest)
+    @rest == after_blanks(old @rest) and from_first_digit(@rest) == from_first_digit(old @rest)
   }
 
   @skip_blanks()

@@ -31,10 +31,10 @@ ReadError is Shown {
 // 47 degrees 38 minutes. Parts may be left off the end, or anywhere if the others have their marks.
 // A bare number is degrees, so read a tolerance with Angle.parse_tolerance.
 pub fn Angle.parse(text: Str) -> Angle fails ReadError {
-  claim if succeeds { is_typed_as(text.bytes.trim(), result) }
+  claim if succeeds { is_typed_as(trimmed(text.bytes), result) }
   claim never allocates
 
-  var scanner = Scanner { rest: text.trim() }
+  var scanner = Scanner(text)
   angle = scanner.angle()
   scanner.finish()
   angle
@@ -61,12 +61,26 @@ const unit_marks: [(Str, Column)] = [
 
 const digit_set = ascii_set("0123456789")
 
+// Pasted text has these, and `trim` doesn't count them as blanks.
+const non_breaking_space = "\u{a0}"
+
 // The text that hasn't been read yet.
 type Scanner { rest: [u8] }
 
 // The digits on each side of a decimal point. Without a point, the fraction is empty.
 type Numeral { whole: [u8], fraction: [u8] }
   claim every byte in @fraction { byte.is_digit() }
+
+// Leaves out the blanks at both ends of the text.
+fn Scanner.new(text: Str) -> Scanner {
+  claim result.rest == trimmed(text.bytes)
+
+  var rest = text.bytes.trim_end()
+  while rest.strip_suffix(non_breaking_space) is some(before) { rest = before.trim_end() }
+  var scanner = Scanner { rest }
+  scanner.skip_blanks()
+  scanner
+}
 
 fn Scanner.angle(edit self) -> Angle fails ReadError {
   claim if succeeds and from_first_digit(@rest).size == 0 { is_typed_as(old @rest, result) }
@@ -150,7 +164,7 @@ fn Scanner.digits(edit self) -> [u8] fails ReadError {
 }
 
 fn Scanner.unit_mark(edit self) -> Column? {
-  claim result == column_marked((old @rest).trim_start_chars(blanks))
+  claim result == column_marked(after_blanks(old @rest))
   claim (old @rest).ends_with(@rest)
   claim from_first_digit(@rest) == from_first_digit(old @rest)
 
@@ -179,10 +193,11 @@ fn Scanner.accept(edit self, word: Str) -> Bool {
 fn Scanner.is_at_digit(self) -> Bool { @rest.first() is some(byte) and byte.is_digit() }
 
 fn Scanner.skip_blanks(edit self) {
-  claim @rest == (old @rest).trim_start_chars(blanks)
+  claim @rest == after_blanks(old @rest)
   claim from_first_digit(@rest) == from_first_digit(old @rest)
 
   @rest = @rest.trim_start()
+  while @rest.strip_prefix(non_breaking_space) is some(after) { @rest = after.trim_start() }
 }
 
 fn Scanner.finish(self) fails ReadError {

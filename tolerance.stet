@@ -5,10 +5,10 @@ part of bearings
 // Reads what Angle.parse does, with two differences. The first number needs a mark, since someone
 // who types 30 seldom means 30°. And a lone number of minutes or seconds may be sixty or more.
 pub fn Angle.parse_tolerance(text: Str) -> Angle fails ReadError {
-  claim if succeeds { is_tolerance_typed_as(text.bytes.trim(), result) }
+  claim if succeeds { is_tolerance_typed_as(trimmed(text.bytes), result) }
   claim never allocates
 
-  var scanner = Scanner { rest: text.trim() }
+  var scanner = Scanner(text)
   number = scanner.numeral()
   column = scanner.unit_mark() else fail ReadError.tolerance_without_mark
   if scanner.rest.any(byte => byte.is_digit()) { return Angle.parse(text) }

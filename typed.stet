@@ -14,7 +14,7 @@ pub spec fn is_typed_as(text: [u8], angle: Angle) -> Bool {
 
 // Whether the first number has a mark, and the tolerance is as large as all the parts together.
 pub spec fn is_tolerance_typed_as(text: [u8], tolerance: Angle) -> Bool {
-  column_marked(after_number(text).trim_start_chars(blanks)) is not none
+  column_marked(after_blanks(after_number(text))) is not none
     and is_unambiguous(text, :degrees)
     and tolerance.in_tenths()
       == part_typed(text, :degrees, :degrees) * 36_000
@@ -70,14 +70,35 @@ spec fn is_unambiguous(text: [u8], next: Column) -> Bool {
 }
 
 spec fn column_typed(number: [u8], next: Column) -> Column {
-  column_marked(after_number(number).trim_start_chars(blanks)) else next
+  column_marked(after_blanks(after_number(number))) else next
 }
 
 spec fn column_after(column: Column) -> Column {
   if column == :degrees { :minutes } else { :seconds }
 }
 
-const blanks = ascii_set(" \t\n\r\u{c}")
+const ascii_blanks = ascii_set(" \t\n\r\u{c}")
+
+// The text without the blanks at its ends. A non-breaking space is a blank.
+pub spec fn trimmed(text: [u8]) -> [u8] { after_blanks(before_blanks(text)) }
+
+spec fn after_blanks(text: [u8]) -> [u8] {
+  decreases text.size
+
+  rest = text.trim_start_chars(ascii_blanks)
+  if rest.starts_with("\u{a0}") { after_blanks(rest[2..]) } else { rest }
+}
+
+spec fn before_blanks(text: [u8]) -> [u8] {
+  decreases text.size
+
+  rest = text.trim_end_chars(ascii_blanks)
+  if rest.ends_with("\u{a0}") { before_blanks(rest[..rest.size - 2]) } else { rest }
+}
+
+spec fn ends_in_blank(text: [u8]) -> Bool {
+  text.ends_with("\u{a0}") or (text.size > 0 and ascii_blanks.has(text[text.size - 1]))
+}
 
 spec fn column_marked(text: [u8]) -> Column? {
   opaque
@@ -125,8 +146,8 @@ spec fn skips_point(text: [u8], rest: [u8], name: [u8]) -> Bool {
   name.size > 0
     and text.ends_with(rest)
     and from_first_digit(rest) == from_first_digit(text)
-    and begins(text.trim_start_chars(blanks), [name[0]])
-    and if rest.size == 0 and not blanks.has(text[text.size - 1]) { ends_in_point(text, name) }
+    and begins(after_blanks(text), [name[0]])
+    and if rest.size == 0 and not ends_in_blank(text) { ends_in_point(text, name) }
 }
 
 spec fn from_first_digit(text: [u8]) -> [u8] {

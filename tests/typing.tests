@@ -45,7 +45,7 @@ fn without_numbers(text: Str) -> (Text, List<Text>) {
 
 // Spells each mark one way, and leaves out the blanks and the separators that may be there.
 fn tidied(shape: Str) -> Text {
-  var text = shape.lower_ascii().replace("\t", " ").replace(" ,", "?")
+  var text = shape.lower_ascii().replace("\t", " ").replace("\u{a0}", " ").replace(" ,", "?")
   for mark in second_marks { text = text.replace(mark, `"`) }
   for mark in minute_marks { text = text.replace(mark, "'") }
   for mark in degree_marks { text = text.replace(mark, "°") }
@@ -144,6 +144,7 @@ fn expect_same_refusal(text: Str) {
 const joints = [
   "",
   " ",
+  "\u{a0}",
   "-",
   " : ",
   ".",
@@ -154,6 +155,7 @@ const joints = [
   " ° ",
   "°,",
   "°, ",
+  "°,\u{a0}",
   "° ,",
   "°-",
   "'",
@@ -209,7 +211,7 @@ fn Typed.written(self, limit: Int, fraction: Str, marks: [Str]) -> Text {
   if @is_left_out { return "" }
   choices = marks.map(mark => "{mark}") + marks.map(mark => "{mark},") + ["", " ", "-", ":"]
   joint = choices[@joint % choices.size]
-  blank = if @is_spaced { " \t" } else { "" }
+  blank = if @is_spaced { " \u{a0}\t" } else { "" }
   number = "{"0".repeat(@zeros % 24)}{@value % limit}{fraction}"
   "{number}{blank}{if @is_upper { joint.upper_ascii() } else { joint }}{blank}"
 }
@@ -252,6 +254,7 @@ fn spellings(point: Str) -> List<Text> {
   [point, initial, "{initial}."].flat_map(word => [
     word.lower_ascii(),
     " {word} ",
+    "\u{a0}{word}\u{a0}",
     word.upper_ascii(),
   ])
 }
