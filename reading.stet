@@ -43,21 +43,30 @@ pub fn Angle.parse(text: Str) -> Angle fails ReadError {
 // The marks that may follow a number. One that begins with another has to come before it.
 const unit_marks: [(Str, Column)] = [
   ("°", :degrees),
+  ("''", :seconds),
+  ("'", :minutes),
+  ("\"", :seconds),
   ("º", :degrees),
+  ("’’", :seconds),
+  ("’", :minutes),
+  ("”", :seconds),
+  ("′", :minutes),
+  ("\u{2033}", :seconds),
   ("degrees", :degrees),
   ("degree", :degrees),
-  ("\"", :seconds),
-  ("''", :seconds),
-  ("\u{2033}", :seconds),
-  ("”", :seconds),
-  ("seconds", :seconds),
-  ("second", :seconds),
-  ("'", :minutes),
-  ("′", :minutes),
-  ("’", :minutes),
+  ("deg.", :degrees),
+  ("deg", :degrees),
   ("minutes", :minutes),
   ("minute", :minutes),
+  ("min.", :minutes),
+  ("min", :minutes),
+  ("seconds", :seconds),
+  ("second", :seconds),
+  ("sec.", :seconds),
+  ("sec", :seconds),
 ]
+
+type Mark { spelling: Str, column: Column }
 
 const digit_set = ascii_set("0123456789")
 
@@ -96,7 +105,13 @@ fn Scanner.angle(edit self) -> Angle fails ReadError {
     number = @numeral()
     mark = @unit_mark()
     if needs_mark and mark is none { fail ReadError.not_an_angle }
-    column = mark else next
+
+    // 47 deg.5 may mean 47.5°.
+    if mark is some(found) and found.spelling.ends_with(".") and @is_at_digit() {
+      fail ReadError.not_an_angle
+    }
+
+    column = mark?.column else next
     if Int(column) > Int(next) or (column != next and not may_skip) { fail ReadError.not_an_angle }
 
     // 45.30 is 45°18' to some people, and 45°30' to a calculator, so only seconds have a fraction.
@@ -163,14 +178,14 @@ fn Scanner.digits(edit self) -> [u8] fails ReadError {
   digits
 }
 
-fn Scanner.unit_mark(edit self) -> Column? {
-  claim result == column_marked(after_blanks(old @rest))
+fn Scanner.unit_mark(edit self) -> Mark? {
+  claim result?.column == column_marked(after_blanks(old @rest))
   claim (old @rest).ends_with(@rest)
   claim from_first_digit(@rest) == from_first_digit(old @rest)
 
   @skip_blanks()
-  for (mark, column) in unit_marks {
-    if @accept(mark) { return column }
+  for (spelling, column) in unit_marks {
+    if @accept(spelling) { return Mark { spelling, column } }
   }
 
   none

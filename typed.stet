@@ -105,16 +105,17 @@ spec fn column_marked(text: [u8]) -> Column? {
 
   claim result != some(Column.tenths)
 
-  if begins(text, "°") or begins(text, "º") or begins(text, "degree") { return :degrees }
+  if begins(text, "°") or begins(text, "º") or begins(text, "deg") { return :degrees }
   if begins(text, "\"")
       or begins(text, "''")
+      or begins(text, "’’")
       or begins(text, "\u{2033}")
       or begins(text, "”")
-      or begins(text, "second") {
+      or begins(text, "sec") {
     return :seconds
   }
 
-  if begins(text, "'") or begins(text, "′") or begins(text, "’") or begins(text, "minute") {
+  if begins(text, "'") or begins(text, "′") or begins(text, "’") or begins(text, "min") {
     return :minutes
   }
 

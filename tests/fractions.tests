@@ -43,17 +43,27 @@ fn expect_fractions_after(before: Str, size_before: Int, unit: Int, marks: [Str]
 }
 
 test "a fraction of a degree is read at its true size, or refused" {
-  expect_fractions_after("", 0, 36_000, ["°", "º", " degrees"])
+  expect_fractions_after("", 0, 36_000, ["°", "º", " degrees", " deg", " deg."])
 }
 
 test "a fraction of a minute is read at its true size, or refused" {
   before = each("47°", "47-", "47 degrees, ")
-  expect_fractions_after(before, Angle(47).in_tenths(), 600, ["'", "′", "’", " minutes"])
+  expect_fractions_after(before, Angle(47).in_tenths(), 600, [
+    "'", "′", "’", " minutes", " min", " min.",
+  ])
 }
 
 test "a fraction of a second is read at its true size, or refused" {
   before = each("47°38'", "47 38 ")
-  expect_fractions_after(before, Angle(47, 38).in_tenths(), 10, [`"`, "''", "”", " seconds"])
+  expect_fractions_after(before, Angle(47, 38).in_tenths(), 10, [
+    `"`,
+    "''",
+    "”",
+    " seconds",
+    "’’",
+    " sec",
+    " sec.",
+  ])
 }
 
 test "a fraction of a decimal unit is read at its true size, or refused" (whole: u8, places: u8) {

@@ -36,6 +36,7 @@ test "a tolerance's first number needs a mark, and an angle's doesn't" {
 test "a tolerance is read in the units that were typed" {
   (text, tolerance) = each(
     (`30"`, Angle(0, 0, 30)),
+    ("30 sec", Angle(0, 0, 30)),
     ("30 seconds", Angle(0, 0, 30)),
     ("30°", Angle(30)),
     (`90"`, Angle(0, 1, 30)),

@@ -26,9 +26,9 @@ const shapes = [
   (`#°#'#"`, "dms"),
 ]
 
-const degree_marks = ["°", "º", "degrees", "degree"]
-const minute_marks = ["'", "′", "’", "minutes", "minute"]
-const second_marks = [`"`, "''", "\u{2033}", "”", "seconds", "second"]
+const degree_marks = ["°", "º", "degrees", "degree", "deg.", "deg"]
+const minute_marks = ["'", "′", "’", "minutes", "minute", "min.", "min"]
+const second_marks = [`"`, "''", "’’", "\u{2033}", "”", "seconds", "second", "sec.", "sec"]
 
 type Reading = angle(Angle) | refused(ReadError) | nonsense
 
@@ -46,6 +46,9 @@ fn without_numbers(text: Str) -> (Text, List<Text>) {
 // Spells each mark one way, and leaves out the blanks and the separators that may be there.
 fn tidied(shape: Str) -> Text {
   var text = shape.lower_ascii().replace("\t", " ").replace("\u{a0}", " ").replace(" ,", "?")
+
+  // A ? is in no shape. The seconds' fraction is gone by now, so no number may touch a period.
+  text = text.replace(".#", "?")
   for mark in second_marks { text = text.replace(mark, `"`) }
   for mark in minute_marks { text = text.replace(mark, "'") }
   for mark in degree_marks { text = text.replace(mark, "°") }
@@ -165,6 +168,13 @@ const joints = [
   "' '",
   `"`,
   `",`,
+  "’’",
+  " deg",
+  "deg.",
+  "deg. ",
+  "min.",
+  "min.,",
+  "sec.",
 ]
 
 test "up to three numbers are read as the model reads them, whatever is between them" {
@@ -241,7 +251,8 @@ test "every spelling of every mark is read" {
   for degree in degree_marks {
     for minute in minute_marks {
       for second in second_marks {
-        text = "47{degree}38{minute}52.7{second}"
+        // No number may touch a period.
+        text = "47{degree}38{minute}52.7{second}".replace("g.", "g. ").replace("n.", "n. ")
         expect Angle.parse(text) == Angle(47, 38, 52, 7)
         expect Angle.parse(text.upper_ascii()) == Angle(47, 38, 52, 7)
       }
