@@ -56,17 +56,29 @@ const unit_marks: [(Str, Column)] = [
   ("degree", :degrees),
   ("deg.", :degrees),
   ("deg", :degrees),
+  ("d", :degrees),
   ("minutes", :minutes),
   ("minute", :minutes),
   ("min.", :minutes),
   ("min", :minutes),
+  ("m", :minutes),
   ("seconds", :seconds),
   ("second", :seconds),
   ("sec.", :seconds),
   ("sec", :seconds),
+  ("s", :seconds),
 ]
 
 type Mark { spelling: Str, column: Column }
+
+// The letters m and s are only marks in a run such as 47d38m52s, so the S of N 45 SE isn't one.
+fn may_follow(spelling: Str, previous: Mark?) -> Bool {
+  match spelling {
+    "m" => previous?.spelling == "d"
+    "s" => previous?.spelling == "m"
+    else => true
+  }
+}
 
 const digit_set = ascii_set("0123456789")
 
@@ -97,13 +109,14 @@ fn Scanner.angle(edit self) -> Angle fails ReadError {
 
   var degrees: Degrees = 0, minutes: Minutes = 0, seconds: Seconds = 0, tenths: Tenths = 0
   var next = Column.degrees, may_skip = true, needs_mark = false
+  var mark: Mark? = none
   for done in 0..3 {
     invariant Int(next) <= Int(Column.degrees) - done and seconds == 0 and tenths == 0
     invariant is_read_up_to(old @rest, @rest, next, degrees, minutes)
     invariant (old @rest).ends_with(@rest)
 
     number = @numeral()
-    mark = @unit_mark()
+    mark = @unit_mark(previous: mark)
     if needs_mark and mark is none { fail ReadError.not_an_angle }
 
     // 47 deg.5 may mean 47.5°.
@@ -178,14 +191,14 @@ fn Scanner.digits(edit self) -> [u8] fails ReadError {
   digits
 }
 
-fn Scanner.unit_mark(edit self) -> Mark? {
+fn Scanner.unit_mark(edit self, previous: Mark?) -> Mark? {
   claim result?.column == column_marked(after_blanks(old @rest))
   claim (old @rest).ends_with(@rest)
   claim from_first_digit(@rest) == from_first_digit(old @rest)
 
   @skip_blanks()
   for (spelling, column) in unit_marks {
-    if @accept(spelling) { return Mark { spelling, column } }
+    if may_follow(spelling, previous) and @accept(spelling) { return Mark { spelling, column } }
   }
 
   none

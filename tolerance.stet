@@ -10,7 +10,7 @@ pub fn Angle.parse_tolerance(text: Str) -> Angle fails ReadError {
 
   var scanner = Scanner(text)
   number = scanner.numeral()
-  mark = scanner.unit_mark() else fail ReadError.tolerance_without_mark
+  mark = scanner.unit_mark(previous: none) else fail ReadError.tolerance_without_mark
   if scanner.rest.any(byte => byte.is_digit()) { return Angle.parse(text) }
 
   tolerance = number.carried(mark.column)

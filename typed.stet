@@ -105,17 +105,17 @@ spec fn column_marked(text: [u8]) -> Column? {
 
   claim result != some(Column.tenths)
 
-  if begins(text, "°") or begins(text, "º") or begins(text, "deg") { return :degrees }
+  if begins(text, "°") or begins(text, "º") or begins(text, "d") { return :degrees }
   if begins(text, "\"")
       or begins(text, "''")
       or begins(text, "’’")
       or begins(text, "\u{2033}")
       or begins(text, "”")
-      or begins(text, "sec") {
+      or begins(text, "s") {
     return :seconds
   }
 
-  if begins(text, "'") or begins(text, "′") or begins(text, "’") or begins(text, "min") {
+  if begins(text, "'") or begins(text, "′") or begins(text, "’") or begins(text, "m") {
     return :minutes
   }
 

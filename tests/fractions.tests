@@ -43,7 +43,7 @@ fn expect_fractions_after(before: Str, size_before: Int, unit: Int, marks: [Str]
 }
 
 test "a fraction of a degree is read at its true size, or refused" {
-  expect_fractions_after("", 0, 36_000, ["°", "º", " degrees", " deg", " deg."])
+  expect_fractions_after("", 0, 36_000, ["°", "º", " degrees", " deg", " deg.", "d"])
 }
 
 test "a fraction of a minute is read at its true size, or refused" {
@@ -64,6 +64,11 @@ test "a fraction of a second is read at its true size, or refused" {
     " sec",
     " sec.",
   ])
+}
+
+test "a fraction of a part that a letter marks is read at its true size, or refused" {
+  expect_fractions_after("47d", Angle(47).in_tenths(), 600, ["m"])
+  expect_fractions_after("47d38m", Angle(47, 38).in_tenths(), 10, ["s"])
 }
 
 test "a fraction of a decimal unit is read at its true size, or refused" (whole: u8, places: u8) {

@@ -30,6 +30,9 @@ const degree_marks = ["°", "º", "degrees", "degree", "deg.", "deg"]
 const minute_marks = ["'", "′", "’", "minutes", "minute", "min.", "min"]
 const second_marks = [`"`, "''", "’’", "\u{2033}", "”", "seconds", "second", "sec.", "sec"]
 
+// The marks that are left once the longer ones are spelled one way.
+const short_marks = ["°", "'", `"`, "d", "m", "s"]
+
 type Reading = angle(Angle) | refused(ReadError) | nonsense
 
 // The text with a # for each run of digits, and those runs.
@@ -54,9 +57,11 @@ fn tidied(shape: Str) -> Text {
   for mark in degree_marks { text = text.replace(mark, "°") }
 
   // A number that touches a comma is a ! until it's found to have a mark.
-  text = text.replace(",#", ",!").replace(" ", "").replace("!'", "#'").replace(`!"`, `#"`)
-  text = text.replace(":", "-").replace("°,#", "°#").replace("',#", "'#")
-  text.replace("#-#", "##").replace("#-#", "##")
+  text = text.replace(",#", ",!").replace(" ", "").replace(":", "-")
+  for mark in short_marks { text = text.replace("!{mark}", "#{mark}") }
+  for mark in short_marks { text = text.replace("{mark},#", "{mark}#") }
+  text = text.replace("#-#", "##").replace("#-#", "##")
+  text.replace("d#m#s", `°#'#"`).replace("d#m", "°#'").replace("d", "°")
 }
 
 // A part that's left out is 0, and one that's too long for an Int is over any limit.
@@ -175,6 +180,11 @@ const joints = [
   "min.",
   "min.,",
   "sec.",
+  "d",
+  "d,",
+  " M ",
+  "m",
+  "s",
 ]
 
 test "up to three numbers are read as the model reads them, whatever is between them" {
@@ -215,10 +225,19 @@ test "each part is read up to its limit, and refused from there on" {
 }
 
 // One part of a field book's entry. The choices wrap around their lists.
-data Typed { is_left_out: Bool, value: u8, zeros: u8, joint: u8, is_spaced: Bool, is_upper: Bool }
+data Typed {
+  is_left_out: Bool,
+  value: u8,
+  zeros: u8,
+  joint: u8,
+  is_spaced: Bool,
+  is_upper: Bool,
+  is_lettered: Bool,
+}
 
-fn Typed.written(self, limit: Int, fraction: Str, marks: [Str]) -> Text {
+fn Typed.written(self, limit: Int, fraction: Str, spellings: [Str], letter: Str) -> Text {
   if @is_left_out { return "" }
+  marks = if @is_lettered { [letter][..] } else { spellings }
   choices = marks.map(mark => "{mark}") + marks.map(mark => "{mark},") + ["", " ", "-", ":"]
   joint = choices[@joint % choices.size]
   blank = if @is_spaced { " \u{a0}\t" } else { "" }
@@ -228,9 +247,9 @@ fn Typed.written(self, limit: Int, fraction: Str, marks: [Str]) -> Text {
 
 fn entry(parts: [Typed; 3], decimals: u8?) -> Text {
   fraction = if decimals is some(n) { ".{n}" } else { "" }
-  parts[0].written(100, "", degree_marks)
-    + parts[1].written(62, "", minute_marks)
-    + parts[2].written(62, fraction, second_marks)
+  parts[0].written(100, "", degree_marks, "d")
+    + parts[1].written(62, "", minute_marks, "m")
+    + parts[2].written(62, fraction, second_marks, "s")
 }
 
 test "an entry is read as the model reads it" (parts: [Typed; 3], decimals: u8?) {
