@@ -43,7 +43,7 @@ test "what isn't a bearing is refused" {
 }
 
 test "a slip in the angle isn't blamed on the compass points" {
-  text = each(`N 45°30'15,5" E`, `N 45°-30'-15" E`, "N45°30mE", "South 45 degs West")
+  text = each(`N 45°30'15,5" E`, `N 45°-30'-15 E`, "N45°30mE", "South 45 degs West")
   expect Bearing.parse(text) fails :not_an_angle
 }
 

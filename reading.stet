@@ -148,15 +148,30 @@ fn Scanner.angle(edit self) -> Angle fails ReadError {
 
     // In 12 15", the 12 could be degrees or minutes.
     may_skip = mark is not none
-    has_separator = if mark is none { @accept("-") or @accept(":") } else { @accept(",") }
-
-    // 47°38',5 is 38.5 minutes to those who write a decimal comma, and 47°38',5" has five seconds.
-    needs_mark = mark is not none and has_separator and @is_at_digit()
+    separator = if mark is none { @separator_after_number() } else { @separator_after_mark() }
+    needs_mark = separator == :before_marked_number
     @skip_blanks()
-    if not has_separator and not @is_at_digit() { break }
+    if separator == :missing and not @is_at_digit() { break }
   }
 
   Angle(degrees, minutes, seconds, tenths)
+}
+
+// What has to come after a separator.
+type Separator = missing | before_number | before_marked_number
+
+fn Scanner.separator_after_number(edit self) -> Separator {
+  if @accept("-") or @accept(":") { :before_number } else { :missing }
+}
+
+fn Scanner.separator_after_mark(edit self) -> Separator {
+  if @accept("-") { return :before_marked_number }
+
+  // 47°38',5 is 38.5 minutes to those who write a decimal comma, and 47°38',5" has five seconds.
+  has_comma = @accept(",")
+  if has_comma and @is_at_digit() { return :before_marked_number }
+  @skip_blanks()
+  if @accept("and") { :before_marked_number } else if has_comma { :before_number } else { :missing }
 }
 
 fn Scanner.numeral(edit self) -> Numeral fails ReadError {

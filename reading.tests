@@ -35,7 +35,7 @@ test "a part that's too large is refused, and not carried" {
 test "text with no clear meaning is refused" {
   expect Angle.parse(each("", " ", "°", "north", "-12", "+12", "12x", "12°°")) fails :not_an_angle
   expect Angle.parse(each("45.30", "12°30.5'", "1-2-3.", "1-2-.5", "1-2-3,5")) fails :not_an_angle
-  expect Angle.parse(each("12-", "12--30", "12°-30'", "12°,", "1-2-3-4")) fails :not_an_angle
+  expect Angle.parse(each("12-", "12--30", "12°-30", "12°,", "1-2-3-4")) fails :not_an_angle
   expect Angle.parse(each("30'12°", "12°13°", `12 15"`, `5"6'`)) fails :not_an_angle
 }
 

@@ -4,10 +4,12 @@ import bearings { Angle, Bearing }
 
 test "a bearing is read as a plat or a deed writes it" {
   text = each(
+    `N 47°-38'-52" E`,
     "N47d38m52sE",
     `N47D38'52"E`,
     "N 47 deg 38 min 52 sec E",
     "N. 47 deg. 38 min. 52 sec. E.",
+    "North 47 degrees 38 minutes and 52 seconds East",
     "N 47°38’52’’ E",
   )
 
@@ -28,4 +30,14 @@ test "m is a mark only after d, and s only after m" {
 test "the parts that letters mark have their usual limits" {
   expect Angle.parse("47d60m") fails :sixty_minutes_or_more
   expect Bearing.parse("N 90d0m1s E") fails :past_ninety_degrees
+}
+
+test "a dash after a mark needs a marked number next" {
+  expect Angle.parse(each("47°-38", "47°-", "47° -38'", "47°,-38'")) fails :not_an_angle
+  expect Bearing.parse("N 45°- E") fails :not_an_angle
+}
+
+test "the parts on both sides of an and need their marks" {
+  expect Angle.parse_tolerance(each(`1' and 30"`, `1', AND 30"`)) == Angle(0, 1, 30)
+  expect Angle.parse(each(`47-38 and 52"`, "47° and 38", "47° and", "47°,")) fails :not_an_angle
 }

@@ -51,15 +51,23 @@ fn tidied(shape: Str) -> Text {
   var text = shape.lower_ascii().replace("\t", " ").replace("\u{a0}", " ").replace(" ,", "?")
 
   // A ? is in no shape. The seconds' fraction is gone by now, so no number may touch a period.
-  text = text.replace(".#", "?")
+  text = text.replace(".#", "?").replace("and", "&")
   for mark in second_marks { text = text.replace(mark, `"`) }
   for mark in minute_marks { text = text.replace(mark, "'") }
   for mark in degree_marks { text = text.replace(mark, "°") }
 
-  // A number that touches a comma is a ! until it's found to have a mark.
-  text = text.replace(",#", ",!").replace(" ", "").replace(":", "-")
+  // After a mark, a dash or a comma that touches a number is as good as an "and".
+  for mark in short_marks {
+    text = text.replace("{mark}-", "{mark}&").replace("{mark},#", "{mark}&#")
+  }
+
+  // The number after an "and" is a ! until it's found to have a mark.
+  text = text.replace(" ", "").replace(":", "-").replace(",&", "&")
+  for mark in short_marks {
+    text = text.replace("{mark}&#", "{mark}!").replace("{mark},#", "{mark}#")
+  }
+
   for mark in short_marks { text = text.replace("!{mark}", "#{mark}") }
-  for mark in short_marks { text = text.replace("{mark},#", "{mark}#") }
   text = text.replace("#-#", "##").replace("#-#", "##")
   text.replace("d#m#s", `°#'#"`).replace("d#m", "°#'").replace("d", "°")
 }
@@ -166,9 +174,21 @@ const joints = [
   "°,\u{a0}",
   "° ,",
   "°-",
+  "°- ",
+  "° -",
+  "°:",
+  "°,-",
+  "°-,",
+  "°and",
+  "° , and ",
+  "°- and ",
+  "° and, ",
+  " and ",
   "'",
   "',",
   "', ",
+  "'-",
+  "', AND ",
   "''",
   "' '",
   `"`,
@@ -179,9 +199,11 @@ const joints = [
   "deg. ",
   "min.",
   "min.,",
+  "min.-",
   "sec.",
   "d",
   "d,",
+  "d-",
   " M ",
   "m",
   "s",
@@ -238,7 +260,9 @@ data Typed {
 fn Typed.written(self, limit: Int, fraction: Str, spellings: [Str], letter: Str) -> Text {
   if @is_left_out { return "" }
   marks = if @is_lettered { [letter][..] } else { spellings }
-  choices = marks.map(mark => "{mark}") + marks.map(mark => "{mark},") + ["", " ", "-", ":"]
+  choices = marks.flat_map(
+    mark => ["", "", ",", "-", " and", ", and"].map(after => "{mark}{after}")
+  ) + ["", " ", "-", ":"]
   joint = choices[@joint % choices.size]
   blank = if @is_spaced { " \u{a0}\t" } else { "" }
   number = "{"0".repeat(@zeros % 24)}{@value % limit}{fraction}"
