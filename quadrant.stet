@@ -189,3 +189,13 @@ fn Scanner.accept_point(edit self, name: Str) -> Bool {
   @skip_blanks()
   true
 }
+
+// Moves past the comma of "North 45 degrees, East", which has no number after it.
+fn Scanner.accept_comma_before_point(edit self) -> Bool {
+  var ahead = copy self
+  if not ahead.accept(",") { return false }
+  ahead.skip_blanks()
+  if ahead.rest.first() is not some('e' | 'E' | 'w' | 'W') { return false }
+  @rest = ahead.rest
+  true
+}

@@ -142,9 +142,11 @@ fn Scanner.angle(edit self) -> Angle fails ReadError {
       else => {
         seconds = number.whole_below(60) else fail ReadError.sixty_seconds_or_more
         tenths = number.exact_tenths() else fail ReadError.finer_than_a_tenth
-        break
       }
     }
+
+    if mark is not none and @accept_comma_before_point() { break }
+    if column == :seconds { break }
 
     // In 12 15", the 12 could be degrees or minutes.
     may_skip = mark is not none

@@ -10,6 +10,7 @@ test "a bearing is read as a plat or a deed writes it" {
     "N 47 deg 38 min 52 sec E",
     "N. 47 deg. 38 min. 52 sec. E.",
     "North 47 degrees 38 minutes and 52 seconds East",
+    "North 47 degrees, 38 minutes, and 52 seconds, East",
     "N 47°38’52’’ E",
   )
 
@@ -40,4 +41,12 @@ test "a dash after a mark needs a marked number next" {
 test "the parts on both sides of an and need their marks" {
   expect Angle.parse_tolerance(each(`1' and 30"`, `1', AND 30"`)) == Angle(0, 1, 30)
   expect Angle.parse(each(`47-38 and 52"`, "47° and 38", "47° and", "47°,")) fails :not_an_angle
+}
+
+test "a comma before east or west has to come straight after a mark" {
+  expect Bearing.parse("North 45 degrees, East") == Bearing.of(:north_east, Angle(45))
+  expect Bearing.parse("s45d30m,w") == Bearing.of(:south_west, Angle(45, 30))
+  text = each("N 45, E", "N 45°30, E", "N 45° , E", "N 45°,, E", "N 45°, and E")
+  expect Bearing.parse(text) fails :not_an_angle
+  expect Angle.parse("45°, E") fails :not_an_angle
 }

@@ -123,26 +123,32 @@ fn expect_as_model(
     :nonsense => { expect Angle.parse_tolerance(text) fails _ }
   }
 
-  bearing = "{from}{text}{toward}"
   match model_reading(text) {
-    :angle(angle) => {
-      expect Angle.parse(text) == angle
-      if angle <= Angle(90) {
-        expect Bearing.parse(bearing) == Bearing.of(quadrant, angle)
-      } else {
-        expect Bearing.parse(bearing) fails :past_ninety_degrees
-      }
+    :angle(angle) => { expect Angle.parse(text) == angle }
+    :refused(reason) => { expect Angle.parse(text) fails reason }
+    :nonsense => { expect Angle.parse(text) fails _ }
+  }
+
+  bearing = "{from}{text}{toward}"
+  match model_reading(without_closing_comma(text)) {
+    :angle(angle) if angle <= Angle(90) => {
+      expect Bearing.parse(bearing) == Bearing.of(quadrant, angle)
     }
-    :refused(reason) => {
-      expect Angle.parse(text) fails reason
-      expect Bearing.parse(bearing) fails reason
-    }
+    :angle(_) => { expect Bearing.parse(bearing) fails :past_ninety_degrees }
+    :refused(reason) => { expect Bearing.parse(bearing) fails reason }
     :nonsense => {
-      expect Angle.parse(text) fails _
       expect Bearing.parse(bearing) fails _
       expect_same_refusal(text)
     }
   }
+}
+
+// A bearing's angle may end in a comma that comes straight after a mark.
+fn without_closing_comma(text: Str) -> Text {
+  spaced = text.replace("\u{a0}", " ")
+  before = spaced.trim_end().strip_suffix(",") else return text
+  last = before.bytes.last() else return text
+  if last.is_digit() or last.is_space() { text } else { before }
 }
 
 // Between two good compass points, a bad angle is refused just as it would be alone.
