@@ -131,18 +131,32 @@ spec fn has_sixty_before(text: [u8], mark: [u8]) -> Bool {
   any at in 2..text.size { appears_at(text, mark, at) and text[at - 2] is '6'..='9' }
 }
 
-// Reads a bearing in letters or in words, with its angle in any form that Angle.parse reads.
+// Reads a bearing in letters or in words, with its angle in any form that Angle.parse reads. It
+// also reads Due North, Due East, Due South and Due West.
 pub fn Bearing.parse(text: Str) -> Bearing fails ReadError {
   claim if succeeds { is_bearing_typed_as(trimmed(text.bytes), result) }
   claim never allocates
 
   var scanner = Scanner(text)
+  if scanner.accept("due") { return scanner.cardinal_point() }
   from_north = scanner.is_first_of("north", "south")
   angle = scanner.angle()
   ending = scanner.rest
   toward_east = scanner.is_first_of("east", "west") catch _ { fail refusal_of(ending) }
   if not scanner.rest.is_empty() { fail refusal_of(ending) }
   Bearing.of(quadrant_of(from_north, toward_east), angle) else fail ReadError.past_ninety_degrees
+}
+
+// Reads all that follows "Due", which has to be a blank and then a compass point's whole name.
+fn Scanner.cardinal_point(edit self) -> Bearing fails ReadError {
+  size_with_blanks = @rest.size
+  @skip_blanks()
+  if @rest.size == size_with_blanks { fail ReadError.not_a_bearing }
+  for (name, degrees) in [("north", 0), ("east", 90), ("south", 180), ("west", 270)] {
+    if @rest.equals_no_case_ascii(name) { return Angle(degrees).bearing() }
+  }
+
+  fail ReadError.not_a_bearing
 }
 
 // Why what follows the angle isn't just a compass point. If it ends in one, the slip comes earlier.

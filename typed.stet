@@ -23,14 +23,24 @@ pub spec fn is_tolerance_typed_as(text: [u8], tolerance: Angle) -> Bool {
         + part_typed(text, :tenths, :degrees)
 }
 
-// Whether the text begins and ends with the bearing's compass points, and has its angle.
+// Whether the text begins and ends with the bearing's compass points, and has its angle, or else
+// names it as a cardinal point.
 pub spec fn is_bearing_typed_as(text: [u8], bearing: Bearing) -> Bool {
+  if begins(text, "due") { return is_cardinal_point(after_blanks(text[3..]), bearing) }
   is_typed_as(text, bearing.angle) and match bearing.quadrant {
     :north_east => begins(text, "n") and ends_in_point(text, "east")
     :south_east => begins(text, "s") and ends_in_point(text, "east")
     :south_west => begins(text, "s") and ends_in_point(text, "west")
     :north_west => begins(text, "n") and ends_in_point(text, "west")
   }
+}
+
+spec fn is_cardinal_point(name: [u8], bearing: Bearing) -> Bool {
+  written = (bearing.quadrant, bearing.angle)
+  (spells(name, "north") and written == (:north_east, Angle(0)))
+    or (spells(name, "east") and written == (:north_east, Angle(90)))
+    or (spells(name, "south") and written == (:south_east, Angle(0)))
+    or (spells(name, "west") and written == (:north_west, Angle(90)))
 }
 
 // What the text gives for one part. Its first number is in the column `next`, unless it has a mark.

@@ -1,6 +1,6 @@
 // The forms that plats and deeds use, and the slips that look like them.
 
-import bearings { Angle, Bearing }
+import bearings { Angle, Bearing, Notation }
 
 test "a bearing is read as a plat or a deed writes it" {
   text = each(
@@ -49,4 +49,24 @@ test "a comma before east or west has to come straight after a mark" {
   text = each("N 45, E", "N 45°30, E", "N 45° , E", "N 45°,, E", "N 45°, and E")
   expect Bearing.parse(text) fails :not_an_angle
   expect Angle.parse("45°, E") fails :not_an_angle
+}
+
+test "a cardinal point may be named after Due" {
+  (text, degrees, written) = each(
+    ("Due North", 0, "N 0° E"),
+    ("due east", 90, "N 90° E"),
+    ("DUE SOUTH", 180, "S 0° E"),
+    ("Due West", 270, "N 90° W"),
+    (" Due\u{a0} West\u{a0}", 270, "N 90° W"),
+  )
+
+  expect Angle.parse_in(text, each(Notation.quadrant, :words)) == Angle(degrees)
+  expect Bearing.parse(text) == Bearing.parse(written)
+  expect Angle.parse(text) fails :not_an_angle
+}
+
+test "a cardinal point needs both of its words, and nothing else" {
+  text = each("Due", "Due North East", "Due North 5", "Due N", "DueNorth", "Due N 45 E", "East")
+  expect Bearing.parse(text) fails :not_a_bearing
+  expect Bearing.parse("North") fails :not_an_angle
 }
