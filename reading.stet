@@ -214,7 +214,9 @@ fn Scanner.unit_mark(edit self, previous: Mark?) -> Mark? {
   claim from_first_digit(@rest) == from_first_digit(old @rest)
 
   @skip_blanks()
+  initial = (try @rest.first()).lower_ascii()
   for (spelling, column) in unit_marks {
+    if spelling[0] != initial { continue }
     if may_follow(spelling, previous) and @accept(spelling) { return Mark { spelling, column } }
   }
 
@@ -222,7 +224,7 @@ fn Scanner.unit_mark(edit self, previous: Mark?) -> Mark? {
 }
 
 // Moves past the word if it comes next, in either case.
-fn Scanner.accept(edit self, word: Str) -> Bool {
+inline fn Scanner.accept(edit self, word: Str) -> Bool {
   claim result == begins(old @rest, word.bytes)
   claim @rest == if result { (old @rest)[word.size..] } else { old @rest }
   claim if every byte in word.bytes { not byte.is_digit() } {
@@ -237,7 +239,7 @@ fn Scanner.accept(edit self, word: Str) -> Bool {
 
 fn Scanner.is_at_digit(self) -> Bool { @rest.first() is some(byte) and byte.is_digit() }
 
-fn Scanner.skip_blanks(edit self) {
+inline fn Scanner.skip_blanks(edit self) {
   claim @rest == after_blanks(old @rest)
   claim from_first_digit(@rest) == from_first_digit(old @rest)
 
