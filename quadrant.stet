@@ -206,6 +206,8 @@ fn Scanner.accept_point(edit self, name: Str) -> Bool {
 
 // Moves past the comma of "North 45 degrees, East", which has no number after it.
 fn Scanner.accept_comma_before_point(edit self) -> Bool {
+  claim skips_to(old @rest, @rest)
+
   var ahead = copy self
   if not ahead.accept(",") { return false }
   ahead.skip_blanks()

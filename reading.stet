@@ -97,14 +97,22 @@ fn Scanner.new(text: Str) -> Scanner {
   claim result.rest == trimmed(text.bytes)
 
   var rest = text.bytes.trim_end()
-  while rest.strip_suffix(non_breaking_space) is some(before) { rest = before.trim_end() }
+  while rest.strip_suffix(non_breaking_space) is some(before) {
+    invariant before_blanks(rest) == before_blanks(text.bytes) and rest == rest.trim_end()
+
+    rest = before.trim_end()
+  }
+
   var scanner = Scanner { rest }
   scanner.skip_blanks()
   scanner
 }
 
 fn Scanner.angle(edit self) -> Angle fails ReadError {
-  claim if succeeds and from_first_digit(@rest).size == 0 { is_typed_as(old @rest, result) }
+  claim if succeeds and from_first_digit(@rest).size == 0 and not is_at_stray_letter(@rest) {
+    is_typed_as(old @rest, result)
+  }
+
   claim (old @rest).ends_with(@rest)
 
   var degrees: Degrees = 0, minutes: Minutes = 0, seconds: Seconds = 0, tenths: Tenths = 0
@@ -163,10 +171,15 @@ fn Scanner.angle(edit self) -> Angle fails ReadError {
 type Separator = missing | before_number | before_marked_number
 
 fn Scanner.separator_after_number(edit self) -> Separator {
+  claim skips_to(old @rest, @rest)
+  claim if is_at_stray_letter(old @rest) { result == :missing and @rest == old @rest }
+
   if @accept("-") or @accept(":") { :before_number } else { :missing }
 }
 
 fn Scanner.separator_after_mark(edit self) -> Separator {
+  claim skips_to(old @rest, @rest)
+
   if @accept("-") { return :before_marked_number }
 
   // 47°38',5 is 38.5 minutes to those who write a decimal comma, and 47°38',5" has five seconds.
@@ -210,6 +223,7 @@ fn Scanner.digits(edit self) -> [u8] fails ReadError {
 
 fn Scanner.unit_mark(edit self, previous: Mark?) -> Mark? {
   claim result?.column == column_marked(after_blanks(old @rest))
+    or (result is none and is_at_stray_letter(@rest))
   claim (old @rest).ends_with(@rest)
   claim from_first_digit(@rest) == from_first_digit(old @rest)
 
@@ -241,10 +255,15 @@ fn Scanner.is_at_digit(self) -> Bool { @rest.first() is some(byte) and byte.is_d
 
 inline fn Scanner.skip_blanks(edit self) {
   claim @rest == after_blanks(old @rest)
-  claim from_first_digit(@rest) == from_first_digit(old @rest)
+  claim skips_to(old @rest, @rest)
 
+  proof blanks_have_no_number(@rest)
   @rest = @rest.trim_start()
-  while @rest.strip_prefix(non_breaking_space) is some(after) { @rest = after.trim_start() }
+  while @rest.strip_prefix(non_breaking_space) is some(after) {
+    invariant after_blanks(@rest) == after_blanks(old @rest) and @rest == @rest.trim_start()
+
+    @rest = after.trim_start()
+  }
 }
 
 fn Scanner.finish(self) fails ReadError {

@@ -94,6 +94,13 @@ pub spec fn trimmed(text: [u8]) -> [u8] { after_blanks(before_blanks(text)) }
 
 spec fn after_blanks(text: [u8]) -> [u8] {
   decreases text.size
+  claim text.ends_with(result)
+  claim every i in 0..text.size - result.size {
+    ascii_blanks.has(text[i]) or text[i] == 0xc2 or text[i] == 0xa0
+  }
+
+  claim result.size == 0 or not (ascii_blanks.has(result[0]) or result.starts_with("\u{a0}"))
+  claim if result.size == 0 and text.size > 0 { ends_in_blank(text) }
 
   rest = text.trim_start_chars(ascii_blanks)
   if rest.starts_with("\u{a0}") { after_blanks(rest[2..]) } else { rest }
@@ -132,6 +139,9 @@ spec fn column_marked(text: [u8]) -> Column? {
   none
 }
 
+// An m or an s that wasn't taken as a mark. The readers have to refuse a text that has one.
+spec fn is_at_stray_letter(rest: [u8]) -> Bool { begins(rest, "m") or begins(rest, "s") }
+
 spec fn begins(text: [u8], word: [u8]) -> Bool {
   word.size <= text.size
     and every i in 0..word.size { text[i].lower_ascii() == word[i].lower_ascii() }
@@ -152,11 +162,15 @@ spec fn is_word(name: [u8]) -> Bool {
   name.size > 0 and every byte in name { byte.is_letter() }
 }
 
+// Whether the text has no number before its rest.
+spec fn skips_to(text: [u8], rest: [u8]) -> Bool {
+  text.ends_with(rest) and from_first_digit(rest) == from_first_digit(text)
+}
+
 // Whether the text has this compass point and no number before its rest.
 spec fn skips_point(text: [u8], rest: [u8], name: [u8]) -> Bool {
   name.size > 0
-    and text.ends_with(rest)
-    and from_first_digit(rest) == from_first_digit(text)
+    and skips_to(text, rest)
     and begins(after_blanks(text), [name[0]])
     and if rest.size == 0 and not ends_in_blank(text) { ends_in_point(text, name) }
 }
@@ -201,4 +215,10 @@ proof fn skips_no_number(text: [u8], count: Int) {
   }
 
   if count > 0 { skips_no_number(text[1..], count - 1) }
+}
+
+proof fn blanks_have_no_number(text: [u8]) {
+  claim skips_to(text, after_blanks(text))
+
+  skips_no_number(text, text.size - after_blanks(text).size)
 }
