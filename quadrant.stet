@@ -144,11 +144,18 @@ pub fn Bearing.parse(text: Str) -> Bearing fails ReadError {
   ending = scanner.rest
   toward_east = scanner.is_first_of("east", "west") catch _ { fail refusal_of(ending) }
   if not scanner.rest.is_empty() { fail refusal_of(ending) }
+
+  // The ending is just a compass point, so the angle took in every number and mark.
+  prove not is_at_stray_letter(ending)
+  prove is_typed_as(trimmed(text.bytes), angle)
+  prove not ends_in_blank(ending)
   Bearing.of(quadrant_of(from_north, toward_east), angle) else fail ReadError.past_ninety_degrees
 }
 
 // Reads all that follows "Due", which has to be a blank and then a compass point's whole name.
 fn Scanner.cardinal_point(edit self) -> Bearing fails ReadError {
+  claim if succeeds { is_cardinal_point(after_blanks(old @rest), result) }
+
   size_with_blanks = @rest.size
   @skip_blanks()
   if @rest.size == size_with_blanks { fail ReadError.not_a_bearing }

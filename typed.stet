@@ -108,6 +108,7 @@ spec fn after_blanks(text: [u8]) -> [u8] {
 
 spec fn before_blanks(text: [u8]) -> [u8] {
   decreases text.size
+  claim not ends_in_blank(result)
 
   rest = text.trim_end_chars(ascii_blanks)
   if rest.ends_with("\u{a0}") { before_blanks(rest[..rest.size - 2]) } else { rest }
