@@ -218,8 +218,4 @@ proof fn skips_no_number(text: [u8], count: Int) {
   if count > 0 { skips_no_number(text[1..], count - 1) }
 }
 
-proof fn blanks_have_no_number(text: [u8]) {
-  claim skips_to(text, after_blanks(text))
-
-  skips_no_number(text, text.size - after_blanks(text).size)
-}
+proof fn blanks_have_no_number(text: [u8]) { claim skips_to(text, after_blanks(text)) }
