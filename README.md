@@ -53,6 +53,8 @@ demo/main.stet is a longer example. Build and run it with `stet build demo/main.
 | Read a tolerance | `Angle.parse_tolerance(text)` refuses `30`, which `Angle.parse` would take for 30°. It also reads `90"` and `75'`. |
 | Balance a loop in place | `balance(edit corners, side, tolerance)` returns that `Closing`, or fails with a `LoopError`. |
 
+Angles, bearings and tolerances may be typed as plats and deeds write them: `N 47°-38'-52" E`, `N47d38m52sE`, `N. 47 deg. 38 min. 52 sec. E.` or `North 47 degrees, 38 minutes, and 52 seconds, East`. `Due North` and the other three are bearings too. NOTES.md has the exact rules.
+
 ## How it works
 
 An angle is one 32-bit `word`, and an arc is two. Each field holds its value plus a bias, so that it overflows exactly when its column would carry: 59 seconds is stored as 63, in six bits. One addition then makes all four carries, and a mask gives the bias back to the fields that carried. angle.stet has the layout.
@@ -64,8 +66,9 @@ On one x86-64 core, bench/main.stet measures about 2 ns for a sum (10 ns by coun
 - Sums and differences are exact, apart from wrapping through north. In each step that's shown, the column balances and takes up the carry of the one before, and the steps give the same answer.
 - Every character of a printed working is what its two angles give on paper. on_paper.stet says what that is.
 - A printed `Angle`, `Sweep`, `Arc` or `Bearing`, in marks or in words, has the right digits, sign and compass points, and never has sixty minutes or sixty seconds. That holds for `text_in` too, whose decimals are rounded to the nearest last place.
-- If a typed angle or bearing is accepted, each of its parts is the number that was typed with that mark or in that place. None is carried, dropped or rounded, and a bearing's quadrant is the one that was typed. typed.stet says what that means.
-- If a decimal is accepted, it's the only number in the text, is less than a whole turn, and is read as the nearest tenth of a second, however many digits it has. A tie goes to the even tenth.
+- If a typed angle or bearing is accepted, each of its parts is the number that was typed with that mark or in that place. None is carried, dropped or rounded, and a bearing's quadrant is the one that was typed. `Due North` and the like give the point that they name. typed.stet says what that means.
+- If a typed tolerance is accepted, its first number has a mark, and it's exactly as large as the parts that were typed, each in the unit of its mark or its place.
+- If a decimal is accepted, it has nothing before it but blanks, and nothing after it but blanks and its own unit. It's less than a whole turn, and is read as the nearest tenth of a second, however many digits it has. A tie goes to the even tenth.
 - An azimuth that's turned into a `Bearing` and back is unchanged, and the bearing's angle is at most 90°. A bearing that's turned into an azimuth and back is unchanged too, except that a cardinal point may be written from its other side.
 - An overlap has every direction that's in both arcs and no other, and its two pieces share none. Each piece starts where one of the arcs starts, and ends where one ends.
 - A `Closing` has the loop's true measured total, required total and misclosure. Its corrections add up to exactly the opposite of that misclosure, differ by at most a tenth of a second, and never go the wrong way. The odd tenths go to the first corners.
@@ -76,7 +79,7 @@ On one x86-64 core, bench/main.stet measures about 2 ns for a sum (10 ns by coun
 
 ## What's only tested, or checked as it runs
 
-- Which texts are accepted, and the reason that's given for refusing one. The proofs about reading would allow a reader that refused good text, or that passed over a stray sign, letter or comma. tests/typing.tests compares angles and bearings with a model, on every way of joining up to three numbers from a list of marks and separators, and on generated entries with slips. For decimals, every whole number of each unit is read, and the refusals are checked by examples. tests/fractions.tests checks that a fraction is read at its true size or refused, whether it has a point or a comma, before or after its mark.
+- Which texts are accepted, and the reason that's given for refusing one. The proofs about reading would allow a reader that refused good text. In an angle, a bearing or a tolerance, they'd also allow one that passed over a stray sign, letter or comma, or that took `m` or `s` for a mark anywhere. tests/typing.tests compares those three with a model, on every way of joining up to three numbers from a list of marks and separators, and on generated entries with slips. tests/plats.tests and tests/tolerance.tests have examples, and tolerances of drawn sizes. For decimals, every whole number of each unit is read, and the refusals are checked by examples, including a point with no digits after it. tests/fractions.tests checks that a fraction is read at its true size or refused, whether it has a point or a comma, before or after its mark.
 - That what's printed is accepted again, and gives the same direction. test/every_angle.stet prints all 12,960,000 angles, and reads each back from every notation.
 - How an `Overlap` is printed, and the messages of errors, apart from the one that gives a misclosure. Each has an example.
 - The optimized vector loops. The proofs are about the source, so test/large_loop.sh balances loops of up to half a million corners in an optimized build.
