@@ -15,5 +15,6 @@ part arc
 part sweep
 part closing
 part balance
+part carry
 
 must not panic
