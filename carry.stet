@@ -66,3 +66,103 @@ pub AngleLegs is Iterator {
     working
   }
 }
+
+// Which way a loop was walked.
+pub type Walk = clockwise | counterclockwise
+
+table hand_of(side: Side, walk: Walk) -> Hand {
+  :interior | :counterclockwise => :right
+  :exterior | :clockwise        => :right
+  :interior | :clockwise        => :left
+  :exterior | :counterclockwise => :left
+}
+
+// A walk counterclockwise has the inside on its left, which is clockwise from the line behind.
+pub spec fn hand_around(side: Side, walk: Walk) -> Hand {
+  if (side == :interior) == (walk == :counterclockwise) { :right } else { :left }
+}
+
+// Gives each leg of a loop, and then the check. The first leg runs from the first corner to the
+// second.
+pub fn carry_loop(corners: [Angle], side: Side, walk: Walk, first_leg: Angle) -> LoopLegs
+    fails LoopError {
+  claim if corners.size < 3 { fails :too_few_corners } else { succeeds }
+  claim if succeeds {
+    result.corners == corners
+      and result.hand == hand_around(side, walk)
+      and result.first_leg == first_leg
+      and result.done == 0
+  }
+
+  claim never allocates
+
+  if corners.size < 3 { fail :too_few_corners }
+  LoopLegs { corners, hand: hand_of(side, walk), first_leg, done: 0, direction: first_leg }
+}
+
+pub type LoopLeg =
+  | first(Angle)
+  | carried(Working)
+  // The first leg again, carried through the first corner. It's unchanged if the loop closes.
+  | check(Working)
+
+pub fn LoopLeg.direction(self) -> Angle {
+  claim never allocates
+
+  match self {
+    :first(direction) => direction
+    :carried(working) | :check(working) => working.answer
+  }
+}
+
+// The legs of a loop, each of which is worked out when it's asked for.
+pub type LoopLegs {
+  pub readonly corners: [Angle],
+  pub readonly hand: Hand,
+  pub readonly first_leg: Angle,
+  pub readonly done: Size,
+  pub readonly direction: Angle,
+}
+  claim 3 <= @corners.size and @done <= @corners.size + 1
+  claim @direction.in_tenths() == direction_around(@first_leg, @corners, @done, @hand)
+
+// The latest direction, once this many of a loop's legs have been given. The check counts as one.
+pub spec fn direction_around(first_leg: Angle, corners: [Angle], done: Int, hand: Hand) -> Int {
+  if done <= 0 { return first_leg.in_tenths() }
+  passed = if done <= corners.size { corners[1..done] } else { corners }
+  direction_after(first_leg, passed.size, tenths_in(passed), hand)
+}
+
+pub LoopLegs is Iterator {
+  fn next(edit self) -> LoopLeg? {
+    spec before = old self
+    spec at = before.done
+
+    claim @corners == before.corners and @hand == before.hand and @first_leg == before.first_leg
+    claim @done == at + Int(result is not none)
+    claim match result {
+      some(:first(direction)) => at == 0 and direction == @first_leg
+      some(:carried(working)) =>
+        0 < at < @corners.size and working == before.direction.turned(@corners[at], @hand)
+      some(:check(working)) =>
+        at == @corners.size and working == before.direction.turned(@corners[0], @hand)
+      none => at > @corners.size
+    }
+
+    claim if result is some(leg) { @direction == leg.direction() }
+    claim never allocates
+
+    if @done > @corners.size { return none }
+    leg: LoopLeg = if @done == 0 {
+      :first(@first_leg)
+    } else if @done < @corners.size {
+      :carried(@direction.turned(@corners[@done], @hand))
+    } else {
+      :check(@direction.turned(@corners[0], @hand))
+    }
+
+    @direction = leg.direction()
+    @done += 1
+    leg
+  }
+}
