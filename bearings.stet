@@ -15,6 +15,7 @@ part arc
 part sweep
 part closing
 part balance
+part deflection
 part carry
 
 must not panic

@@ -166,3 +166,67 @@ pub LoopLegs is Iterator {
     leg
   }
 }
+
+// Turns a deflection from this line, which arrives at a station. The working's answer is the
+// direction that leaves it.
+pub fn Angle.deflected(self, deflection: Deflection) -> Working {
+  claim (result.operation == :subtraction) == (deflection.in_tenths < 0)
+  claim result.top == self and result.bottom == deflection.angle()
+  claim result.answer.in_tenths() == direction_deflected(self, deflection.in_tenths)
+  claim never allocates
+
+  match deflection.hand() {
+    :right => @show_plus(deflection.angle())
+    :left => @show_minus(deflection.angle())
+  }
+}
+
+// Where deflections with this total lead, in tenths.
+pub spec fn direction_deflected(start: Angle, total: Int) -> Int {
+  (start.in_tenths() + total).floor_mod(12_960_000)
+}
+
+pub spec fn tenths_deflected(deflections: [Deflection]) -> Int {
+  deflections.sum(deflection => deflection.in_tenths)
+}
+
+// Does for deflections what carry_angles does for angles.
+pub fn carry_deflections(deflections: [Deflection], start: Angle) -> DeflectionLegs {
+  claim result.deflections == deflections and result.start == start
+  claim result.done == 0 and result.direction == start
+  claim never allocates
+
+  DeflectionLegs { deflections, start, done: 0, direction: start }
+}
+
+// The legs of a traverse of deflections, each of which is worked out when it's asked for.
+pub type DeflectionLegs {
+  pub readonly deflections: [Deflection],
+  pub readonly start: Angle,
+  pub readonly done: Size,
+  pub readonly direction: Angle,
+}
+  claim @done <= @deflections.size
+  claim @direction.in_tenths()
+    == direction_deflected(@start, tenths_deflected(@deflections[..@done]))
+
+pub DeflectionLegs is Iterator {
+  fn next(edit self) -> Working? {
+    spec before = old self
+
+    claim @deflections == before.deflections and @start == before.start
+    claim (result is none) == (before.done == @deflections.size)
+    claim @done == before.done + Int(result is not none)
+    claim if result is some(working) {
+      working == before.direction.deflected(@deflections[before.done])
+        and @direction == working.answer
+    }
+
+    claim never allocates
+
+    working = @direction.deflected(try @deflections.get(@done))
+    @direction = working.answer
+    @done += 1
+    working
+  }
+}

@@ -96,3 +96,32 @@ test "a loop needs three corners to be carried" {
   corners = balanced_corners[..each(0, 1, 2)]
   expect carry_loop(corners, :interior, :clockwise, first_leg) fails :too_few_corners
 }
+
+test "a right deflection is added to the arriving azimuth, and a left one is taken from it" {
+  deflections = [
+    try Deflection.of(Angle(15, 20, 10), :right),
+    try Deflection.of(Angle(29, 54, 15), :left),
+    try Deflection.of(Angle(24, 34, 12), :right),
+  ]
+
+  workings = carry_deflections(deflections, start: Angle(350)).list()
+  expect workings.map(working => working.answer) == route_directions
+  expect sum_in(workings[0]) == `350°00'00.0" + 15°20'10.0"`
+  expect sum_in(workings[1]) == `5°20'10.0" - 29°54'15.0"`
+}
+
+test "a deflection of zero is added" {
+  working = Angle(10).deflected(try Deflection.of(Angle(0), :left))
+  expect sum_in(working) == `10°00'00.0" + 0°00'00.0"`
+}
+
+expect carry_deflections([], start: Angle(350)).count() == 0
+
+test "a deflection leads where an angle to the right of 180° more does" (
+  start: Angle,
+  deflections: List<Deflection>,
+) {
+  angles = deflections.map(deflection => Angle.from_tenths(6_480_000 + deflection.in_tenths))
+  expect carry_deflections(deflections, start).map(working => working.answer)
+    == carry_angles(angles, :right, start).map(working => working.answer)
+}
