@@ -33,7 +33,7 @@
 - Interior corners walked counterclockwise, and exterior ones walked clockwise, are angles to the right. The others are angles to the left.
 - A tolerance that grows is k times the square root of the number of stations, rounded down exactly to a tenth of a second. A count below one is refused, and so is a result of a whole turn or more.
 - A deflection is less than 180°, and prints as `12°30'00.0" R`. Zero is the same from either side. It prints with `R`, and its working is a sum.
-- A deflection is typed as any angle is, and then `R`, `L`, `Rt`, `Lt`, `Rt.`, `Lt.`, `right` or `left`, with or without blanks between. So `12° R.` and `12°, R` are refused. A good angle with no side at the end is refused for that.
+- A deflection is typed as any angle is, and then `R`, `L`, `Rt`, `Lt`, `Rt.`, `Lt.`, `right` or `left`, with or without blanks between. So `12° R.` and `12°, R` are refused. A text that doesn't end with a side is refused for that, whatever else is wrong with it.
 - Sixty minutes, sixty seconds and 360° are refused in an angle or a bearing, and not carried. So are seconds that are finer than a tenth.
 - In degrees, minutes and seconds, only the seconds may have a fraction, since 45.30 has two common meanings. In an angle, a bare number is degrees.
 - A typed tolerance is read as an angle is, with two differences. Its first number must have a mark, as in `30"`. And a single number of seconds or of minutes may be sixty or more, and is carried, if it's less than a whole turn. `balance` itself takes any tolerance.

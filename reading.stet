@@ -11,6 +11,8 @@ pub type ReadError =
   | not_a_bearing
   | past_ninety_degrees
   | tolerance_without_mark
+  | deflection_without_side
+  | half_turn_or_more
 
 ReadError is Shown {
   fn text(self) -> Text {
@@ -23,6 +25,8 @@ ReadError is Shown {
       :not_a_bearing => "a bearing must begin with north or south, and end with east or west"
       :past_ninety_degrees => "a bearing's angle can't be more than ninety degrees"
       :tolerance_without_mark => `a tolerance's first number must have a mark, as in 30"`
+      :deflection_without_side => "a deflection must end with its side, such as R or L"
+      :half_turn_or_more => "a deflection must be less than 180°"
     }
   }
 }

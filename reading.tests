@@ -54,6 +54,8 @@ test "a refusal says what's wrong" {
     "a bearing must begin with north or south, and end with east or west",
     "a bearing's angle can't be more than ninety degrees",
     `a tolerance's first number must have a mark, as in 30"`,
+    "a deflection must end with its side, such as R or L",
+    "a deflection must be less than 180°",
   ]
 }
 

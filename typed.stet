@@ -43,6 +43,23 @@ spec fn is_cardinal_point(name: [u8], bearing: Bearing) -> Bool {
     or (spells(name, "west") and written == (:north_west, Angle(90)))
 }
 
+// Whether the text has the deflection's angle, and ends with its side. Zero may have either.
+pub spec fn is_deflection_typed_as(text: [u8], deflection: Deflection) -> Bool {
+  any at in 0..text.size {
+    is_typed_as(text[..at], deflection.angle())
+      and ((names_side(text[at..], :right) and deflection.in_tenths >= 0)
+        or (names_side(text[at..], :left) and deflection.in_tenths <= 0))
+  }
+}
+
+spec fn names_side(word: [u8], hand: Hand) -> Bool {
+  match hand {
+    :right =>
+      spells(word, "R") or spells(word, "Rt") or spells(word, "Rt.") or spells(word, "right")
+    :left => spells(word, "L") or spells(word, "Lt") or spells(word, "Lt.") or spells(word, "left")
+  }
+}
+
 // What the text gives for one part. Its first number is in the column `next`, unless it has a mark.
 spec fn part_typed(text: [u8], part: Column, next: Column) -> Int {
   decreases text.size

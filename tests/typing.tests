@@ -1,7 +1,7 @@
 // Compares what's read with a model that has no scanner. It takes the numbers out of the text, and
 // looks up what's left in a list of the shapes that an angle may have.
 
-import bearings { Angle, Bearing, Quadrant, ReadError }
+import bearings { Angle, Bearing, Deflection, Hand, Quadrant, ReadError }
 
 // Each shape, and the part that each of its numbers is.
 const shapes = [
@@ -110,7 +110,8 @@ fn model_reading(text: Str, is_tolerance: Bool = false) -> Reading {
   :angle(Angle(degrees, minutes, seconds, Int(fraction[0] - '0')))
 }
 
-// Reads the text as a tolerance, as an angle, and between two compass points as a bearing.
+// Reads the text as a tolerance, an angle and a deflection, and between two compass points as a
+// bearing.
 fn expect_as_model(
   text: Str,
   from: Str = "N",
@@ -129,6 +130,7 @@ fn expect_as_model(
     :nonsense => { expect Angle.parse(text) fails _ }
   }
 
+  expect_as_deflection(text, "L", :left)
   bearing = "{from}{text}{toward}"
   match model_reading(without_closing_comma(text)) {
     :angle(angle) if angle <= Angle(90) => {
@@ -140,6 +142,20 @@ fn expect_as_model(
       expect Bearing.parse(bearing) fails _
       expect_same_refusal(text)
     }
+  }
+}
+
+// Before a side, the text is read or refused just as it would be alone, if it's under 180°.
+fn expect_as_deflection(text: Str, side: Str, hand: Hand) {
+  angle = Angle.parse(text) catch reason {
+    expect Deflection.parse("{text}{side}") fails reason
+    return
+  }
+
+  if angle >= Angle(180) {
+    expect Deflection.parse("{text}{side}") fails :half_turn_or_more
+  } else {
+    expect Deflection.parse("{text}{side}") == Deflection.of(angle, hand)
   }
 }
 
@@ -343,6 +359,18 @@ test "every spelling of the compass points gives their quadrant" {
       for text in ["46", "46-34-47.8", "46 degree", "34 minute", "47.8 second", "90°", `90°0.1"`] {
         expect_as_model(text, first, last, quadrant)
       }
+    }
+  }
+}
+
+test "every spelling of a side may follow every mark, and a deflection needs one" {
+  (hand, words) =
+    each((Hand.right, ["R", "Rt", "Rt.", "Right"]), (Hand.left, ["L", "Lt", "Lt.", "Left"]))
+  sides = words.flat_map(word => [word.lower_ascii(), word.upper_ascii(), " \u{a0}{word}\u{a0} "])
+  for number in ["47", "47d38", "47d38m52.7"] {
+    for joint in joints[..] + degree_marks + minute_marks + second_marks {
+      expect Deflection.parse("{number}{joint}") fails :deflection_without_side
+      for side in sides { expect_as_deflection("{number}{joint}", side, hand) }
     }
   }
 }
