@@ -17,5 +17,6 @@ part closing
 part balance
 part deflection
 part carry
+part traverse
 
 must not panic

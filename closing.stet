@@ -26,15 +26,15 @@ LoopError is Shown {
   }
 }
 
-// The angle check of a loop: what its corners add up to, and what they should.
+// The angle check of a loop: what its corners add up to, and what they should. A traverse has one
+// too, whose corners are its stations.
 pub type Closing {
   pub readonly corner_count: Size,
   pub readonly measured: Sweep,
   pub readonly required: Sweep,
 }
-  claim 3 <= @corner_count <= max_angles
-  claim 0 <= @measured.in_tenths <= @corner_count * tenths_per_turn
-  claim 0 <= @required.in_tenths <= @corner_count * tenths_per_turn
+  claim 1 <= @corner_count <= max_angles
+  claim (@measured.in_tenths - @required.in_tenths).abs() <= @corner_count * tenths_per_turn
 
 Closing is Equal
 

@@ -1,0 +1,110 @@
+// How far a traverse is from closing on a known line. `start` is the direction that arrives at its
+// first station, and `end` is the known direction that leaves its last.
+
+part of bearings
+
+pub type TraverseError = no_stations
+
+TraverseError is Shown {
+  fn text(self) -> Text {
+    match self {
+      :no_stations => "a traverse with no stations has nothing to balance"
+    }
+  }
+}
+
+// Checks a traverse of angles to the right or to the left, and changes nothing.
+pub fn Closing.of_angles(angles: [Angle], hand: Hand, start: Angle, end: Angle) -> Closing
+    fails TraverseError {
+  require angles.size <= max_angles
+  claim if angles.size == 0 { fails :no_stations } else { succeeds }
+  claim if succeeds {
+    result.corner_count == angles.size
+      and result.measured.in_tenths == tenths_in(angles)
+      and result.misclosure().in_tenths == error_in_angles(angles, hand, start, end)
+      and direction_after(start, angles.size, result.required.in_tenths, hand) == end.in_tenths()
+  }
+
+  claim if succeeds {
+    every total: Int {
+      if direction_after(start, angles.size, total, hand) == end.in_tenths() {
+        is_best_total(result, total)
+      }
+    }
+  }
+
+  claim never allocates
+
+  // Angles of 0° would just reverse the direction at each station.
+  unturned = if angles.size % 2 == 0 { start } else { start.reversed() }
+  needed = match hand {
+    :right => end.minus(unturned)
+    :left => unturned.minus(end)
+  }
+
+  Closing.nearest(angles.size, Sweep.total(angles), needed)
+}
+
+// Checks a traverse of deflections, in which the left ones count as negative. For a loop, give its
+// start as the end too.
+pub fn Closing.of_deflections(deflections: [Deflection], start: Angle, end: Angle) -> Closing
+    fails TraverseError {
+  require deflections.size <= max_angles
+  claim if deflections.size == 0 { fails :no_stations } else { succeeds }
+  claim if succeeds {
+    result.corner_count == deflections.size
+      and result.measured.in_tenths == tenths_deflected(deflections)
+      and result.misclosure().in_tenths == error_in_deflections(deflections, start, end)
+      and direction_deflected(start, result.required.in_tenths) == end.in_tenths()
+  }
+
+  claim if succeeds {
+    every total: Int {
+      if direction_deflected(start, total) == end.in_tenths() { is_best_total(result, total) }
+    }
+  }
+
+  claim never allocates
+
+  var total = 0
+  for at, deflection in deflections {
+    invariant total == tenths_deflected(deflections[..at]) and total.abs() <= at * tenths_per_turn
+
+    total += deflection.in_tenths
+  }
+
+  Closing.nearest(deflections.size, Sweep { in_tenths: total }, needed: end.minus(start))
+}
+
+// Any total that wraps to the needed angle closes the traverse, so the nearest one is required.
+fn Closing.nearest(count: Size, measured: Sweep, needed: Angle) -> Closing fails TraverseError {
+  proved require count <= max_angles and measured.in_tenths.abs() <= count * tenths_per_turn
+
+  if count == 0 { fail :no_stations }
+
+  // An excess of exactly 180° stays positive, which picks the smaller total.
+  excess: Int = measured.wrapped().minus(needed).in_tenths()
+  misclosure = if excess <= tenths_per_half_turn { excess } else { excess - tenths_per_turn }
+  required = Sweep { in_tenths: measured.in_tenths - misclosure }
+  Closing { corner_count: count, measured, required }
+}
+
+// Whether the required total is nearer to the measured one than this is, or as near and no larger.
+pub spec fn is_best_total(closing: Closing, other: Int) -> Bool {
+  distance = (closing.measured.in_tenths - closing.required.in_tenths).abs()
+  other_distance = (closing.measured.in_tenths - other).abs()
+  distance < other_distance or (distance == other_distance and closing.required.in_tenths <= other)
+}
+
+// A misclosure is how far the carried direction overshoots the end, in the sense that it's turned.
+pub spec fn error_in_angles(angles: [Angle], hand: Hand, start: Angle, end: Angle) -> Int {
+  clockwise = direction_after(start, angles.size, tenths_in(angles), hand) - end.in_tenths()
+  short_way_around(if hand == :right { clockwise } else { -clockwise })
+}
+
+pub spec fn error_in_deflections(deflections: [Deflection], start: Angle, end: Angle) -> Int {
+  short_way_around(direction_deflected(start, tenths_deflected(deflections)) - end.in_tenths())
+}
+
+// The same turn, as one of more than -180° and at most 180°.
+spec fn short_way_around(turn: Int) -> Int { 6_480_000 - (6_480_000 - turn).floor_mod(12_960_000) }
