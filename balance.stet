@@ -61,20 +61,33 @@ pub fn balance(edit corners: [Angle], side: Side, tolerance: Angle) -> Closing f
   claim never allocates
 
   closing = Closing.of(corners, side)
-  misclosure = closing.misclosure()
-  if misclosure.in_tenths.abs() > tolerance.in_tenths() { fail :outside_tolerance(misclosure) }
+  if not closing.is_within(tolerance) { fail :outside_tolerance(closing.misclosure()) }
 
   // A corner that wrapped around through north would put the total out by a whole turn.
   shares = closing.shares()
   if shares.first_to_wrap(corners) is some(at) { fail :corner_out_of_range(at) }
-
-  // The loop's total is that of its two runs of corners.
-  Shares { larger_count, larger, smaller } = shares
-  proof total_splits(corners, larger_count)
-  correct_each(edit corners[..larger_count], larger)
-  correct_each(edit corners[larger_count..], smaller)
-  proof total_splits(corners, larger_count)  // The same split, of the corrected corners.
+  shares.correct(edit corners)
   closing
+}
+
+fn Closing.is_within(self, tolerance: Angle) -> Bool {
+  @misclosure().in_tenths.abs() <= tolerance.in_tenths()
+}
+
+inline fn Shares.correct(self, edit corners: [Angle]) {
+  proved require @larger_count <= corners.size
+  proved require every i in 0..corners.size { stays_in_range(corners[i], @of(i)) }
+  claim every i in 0..corners.size { moved(old corners, corners, i) == @of(i).in_tenths }
+  claim tenths_in(corners)
+    == tenths_in(old corners)
+      + @larger_count * @larger.in_tenths
+      + (corners.size - @larger_count) * @smaller.in_tenths
+
+  // The total is that of the two runs of corners.
+  proof total_splits(corners, @larger_count)
+  correct_each(edit corners[..@larger_count], @larger)
+  correct_each(edit corners[@larger_count..], @smaller)
+  proof total_splits(corners, @larger_count)  // The same split, of the corrected corners.
 }
 
 proof fn total_splits(angles: [Angle], at: Int) {

@@ -1,16 +1,75 @@
-// How far a traverse is from closing on a known line. `start` is the direction that arrives at its
+// Checks and balances a traverse between known lines. `start` is the direction that arrives at its
 // first station, and `end` is the known direction that leaves its last.
 
 part of bearings
 
-pub type TraverseError = no_stations
+pub type TraverseError =
+  | no_stations
+  | outside_tolerance(Sweep)  // The misclosure.
+  // The index of the first station whose angle would be pushed past 0° or 360°, or whose
+  // deflection would be pushed to 180°.
+  | station_out_of_range(Size)
 
 TraverseError is Shown {
   fn text(self) -> Text {
     match self {
       :no_stations => "a traverse with no stations has nothing to balance"
+      :outside_tolerance(misclosure) => "{LoopError.outside_tolerance(misclosure)}"
+      :station_out_of_range(at) => "correcting station {at + 1} would take its angle out of range"
     }
   }
+}
+
+// Corrects angles to the right or to the left in place, so that they carry from the start to the
+// end. It follows the rules of `balance`, and a refusal changes no angle.
+pub fn balance_angles(
+  edit angles: [Angle],
+  hand: Hand,
+  start: Angle,
+  end: Angle,
+  tolerance: Angle,
+) -> Closing fails TraverseError {
+  require angles.size <= max_angles
+  spec measured = old angles
+  spec error = error_in_angles(measured, hand, start, end)
+
+  // The traverse closes exactly, and the error is shared as evenly as it can be.
+  claim if succeeds {
+    direction_after(start, angles.size, tenths_in(angles), hand) == end.in_tenths()
+  }
+
+  claim if succeeds {
+    every i in 0..angles.size {
+      every j in 0..angles.size { moved(measured, angles, i) - moved(measured, angles, j) <= 1 }
+    }
+  }
+
+  // What's reported is what was done.
+  claim if succeeds {
+    result == Closing.of_angles(measured, hand, start, end)
+      and result.required.in_tenths == tenths_in(angles)
+      and every i in 0..angles.size { moved(measured, angles, i) == result.correction(i).in_tenths }
+  }
+
+  // A bad traverse is refused, and each refusal's reason and figure are true.
+  claim (fails :no_stations) == (angles.size == 0)
+  claim (fails :outside_tolerance(_)) == (angles.size > 0 and error.abs() > tolerance.in_tenths())
+  claim if fails :outside_tolerance(misclosure) { misclosure.in_tenths == error }
+  claim if fails :station_out_of_range(at) {
+    at < angles.size
+      and not can_take_share(measured, error, at)
+      and every i in 0..at { can_take_share(measured, error, i) }
+  }
+
+  claim if fails { angles == measured }
+  claim never allocates
+
+  closing = Closing.of_angles(angles, hand, start, end)
+  if not closing.is_within(tolerance) { fail :outside_tolerance(closing.misclosure()) }
+  shares = closing.shares()
+  if shares.first_to_wrap(angles) is some(at) { fail :station_out_of_range(at) }
+  shares.correct(edit angles)
+  closing
 }
 
 // Checks a traverse of angles to the right or to the left, and changes nothing.

@@ -51,5 +51,70 @@ test "of two totals that are equally near, the smaller is required" {
 test "a traverse needs a station" {
   expect Closing.of_angles([], each(Hand.all), route_start, route_start) fails :no_stations
   expect Closing.of_deflections([], route_start, route_start) fails :no_stations
+}
+
+const ten_seconds = Angle(0, 0, 10)
+const fifteen_seconds = Angle(0, 0, 15)
+const adjusted_directions = [Angle(5, 20, 6, 6), Angle(335, 25, 48, 3), Angle(359, 59, 57)]
+
+test "a balanced route lands on its closing direction" {
+  (hand, book, corrections, adjusted) = each(
+    (Hand.right, to_right, [-34, -33, -33], ["195-20-06.6", "150-05-41.7", "204-34-08.7"]),
+    (Hand.left, to_left, [34, 33, 33], ["164-39-53.4", "209-54-18.3", "155-25-51.3"]),
+  )
+
+  var angles = angles_in(book)
+  closing = balance_angles(edit angles, hand, route_start, route_end, ten_seconds)
+  expect closing == Closing.of_angles(angles_in(book), hand, route_start, route_end)
+  expect [0, 1, 2].map(at => closing.correction(at).in_tenths) == corrections
+  expect angles == angles_in(adjusted)
+  expect carry_angles(angles, hand, route_start).map(leg => leg.answer) == adjusted_directions
+}
+
+test "a route outside the tolerance is refused, and left as it was" {
+  (end, tolerance, in_tenths) =
+    each((route_end, Angle(0, 0, 9, 9), 100), (Angle(180, 0, 7), fifteen_seconds, 6_480_000))
+  var angles = angles_in(to_right)
+  misclosure = Sweep { in_tenths }
+  expect balance_angles(edit angles, :right, route_start, end, tolerance) fails :outside_tolerance(
+    misclosure
+  )
+  expect angles == angles_in(to_right)
+}
+
+test "one station can be balanced, and none can't" {
+  var angles = [Angle(90, 0, 4)]
+  _ = balance_angles(edit angles, :right, Angle(0), Angle(270), fifteen_seconds)
+  expect angles == [Angle(90)]
+  expect balance_angles(
+    edit angles[..0],
+    :right,
+    Angle(0),
+    Angle(0),
+    fifteen_seconds,
+  ) fails :no_stations
+}
+
+test "an angle isn't corrected below 0° or up to 360°" {
+  (book, end) =
+    each((["180", "0-00-01"], Angle(179, 59, 57)), (["180", "359-59-59"], Angle(180, 0, 1)))
+
+  var angles = angles_in(book)
+  expect balance_angles(
+    edit angles,
+    :right,
+    Angle(0),
+    end,
+    fifteen_seconds,
+  ) fails :station_out_of_range(1)
+  expect angles == angles_in(book)
+}
+
+test "a traverse's refusal says what's wrong" {
   expect "{TraverseError.no_stations}" == "a traverse with no stations has nothing to balance"
+  expect "{TraverseError.outside_tolerance(Sweep { in_tenths: -612 })}"
+    == `the misclosure of -0°01'01.2" is outside the tolerance`
+
+  expect "{TraverseError.station_out_of_range(1)}"
+    == "correcting station 2 would take its angle out of range"
 }
