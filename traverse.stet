@@ -72,6 +72,114 @@ pub fn balance_angles(
   closing
 }
 
+// Does for deflections what balance_angles does for angles. A correction is to the right if it's
+// positive, and may change a deflection's side. For a loop, give its start as the end too.
+pub fn balance_deflections(
+  edit deflections: [Deflection],
+  start: Angle,
+  end: Angle,
+  tolerance: Angle,
+) -> Closing fails TraverseError {
+  require deflections.size <= max_angles
+  spec measured = old deflections
+  spec count = deflections.size
+  spec error = error_in_deflections(measured, start, end)
+
+  // The traverse closes exactly, and the error is shared as evenly as it can be.
+  claim if succeeds {
+    direction_deflected(start, tenths_deflected(deflections)) == end.in_tenths()
+  }
+
+  claim if succeeds {
+    every i in 0..count {
+      every j in 0..count {
+        swung(measured, deflections, i) - swung(measured, deflections, j) <= 1
+      }
+    }
+  }
+
+  // What's reported is what was done.
+  claim if succeeds {
+    result == Closing.of_deflections(measured, start, end)
+      and result.required.in_tenths == tenths_deflected(deflections)
+      and every i in 0..count {
+        swung(measured, deflections, i) == result.correction(i).in_tenths
+      }
+  }
+
+  // A bad traverse is refused, and each refusal's reason and figure are true.
+  claim (fails :no_stations) == (count == 0)
+  claim (fails :outside_tolerance(_)) == (count > 0 and error.abs() > tolerance.in_tenths())
+  claim if fails :outside_tolerance(misclosure) { misclosure.in_tenths == error }
+  claim if fails :station_out_of_range(at) {
+    at < count
+      and not can_swing_by_share(measured, error, at)
+      and every i in 0..at { can_swing_by_share(measured, error, i) }
+  }
+
+  claim if fails { deflections == measured }
+  claim never allocates
+
+  closing = Closing.of_deflections(deflections, start, end)
+  if not closing.is_within(tolerance) { fail :outside_tolerance(closing.misclosure()) }
+  shares = closing.shares()
+  if shares.first_to_reverse(deflections) is some(at) { fail :station_out_of_range(at) }
+  shares.correct_deflections(edit deflections)
+  closing
+}
+
+spec fn swung(before: [Deflection], after: [Deflection], station: Int) -> Int {
+  after[station].in_tenths - before[station].in_tenths
+}
+
+spec fn can_swing_by_share(deflections: [Deflection], error: Int, station: Int) -> Bool {
+  (deflections[station].in_tenths + share_of(error, deflections.size, station)).abs() < 6_480_000
+}
+
+spec fn stays_a_deflection(deflection: Deflection, correction: Sweep) -> Bool {
+  (deflection.in_tenths + correction.in_tenths).abs() < tenths_per_half_turn
+}
+
+// The first deflection that its correction would take to 180° or more.
+fn Shares.first_to_reverse(self, deflections: [Deflection]) -> Size? {
+  proved require @larger.in_tenths.abs() < tenths_per_turn
+    and @smaller.in_tenths.abs() < tenths_per_turn
+  claim if result is some(at) {
+    at < deflections.size and not stays_a_deflection(deflections[at], @of(at))
+  }
+
+  claim every i in 0..(result else deflections.size) { stays_a_deflection(deflections[i], @of(i)) }
+
+  for at, deflection in deflections {
+    if (deflection.in_tenths + @of(at).in_tenths).abs() >= tenths_per_half_turn { return at }
+  }
+
+  none
+}
+
+fn Shares.correct_deflections(self, edit deflections: [Deflection]) {
+  proved require @larger_count <= deflections.size
+  proved require every i in 0..deflections.size { stays_a_deflection(deflections[i], @of(i)) }
+  spec before = old deflections
+
+  claim every i in 0..deflections.size { swung(before, deflections, i) == @of(i).in_tenths }
+  claim tenths_deflected(deflections)
+    == tenths_deflected(before) + @total_of_first(deflections.size)
+
+  for at in 0..deflections.size {
+    invariant every i in 0..at { swung(before, deflections, i) == @of(i).in_tenths }
+    invariant every i in at..deflections.size { deflections[i] == before[i] }
+    invariant tenths_deflected(deflections) == tenths_deflected(before) + @total_of_first(at)
+
+    deflections[at] = Deflection { in_tenths: deflections[at].in_tenths + @of(at).in_tenths }
+  }
+}
+
+spec fn Shares.total_of_first(self, count: Int) -> Int {
+  larger_count = min(count, @larger_count)
+  larger_count * @larger.in_tenths + (count - larger_count) * @smaller.in_tenths
+}
+
 // Checks a traverse of angles to the right or to the left, and changes nothing.
 pub fn Closing.of_angles(angles: [Angle], hand: Hand, start: Angle, end: Angle) -> Closing
     fails TraverseError {

@@ -118,3 +118,41 @@ test "a traverse's refusal says what's wrong" {
   expect "{TraverseError.station_out_of_range(1)}"
     == "correcting station 2 would take its angle out of range"
 }
+
+test "a route of deflections is balanced to the same directions" {
+  var route = deflections_in(deflected)
+  closing = balance_deflections(edit route, route_start, route_end, ten_seconds)
+  expect closing == Closing.of_deflections(deflections_in(deflected), route_start, route_end)
+  expect "{route}" == `[15°20'06.6" R, 29°54'18.3" L, 24°34'08.7" R]`
+  expect carry_deflections(route, route_start).map(leg => leg.answer) == adjusted_directions
+}
+
+test "a correction may change a deflection's side" {
+  var route = deflections_in(["0-00-02 R", "30 L", "10-00-10 R"])
+  _ = balance_deflections(edit route, Angle(90), Angle(70), fifteen_seconds)
+  expect "{route}" == `[0°00'02.0" L, 30°00'04.0" L, 10°00'06.0" R]`
+}
+
+test "a loop of deflections closes on its start" {
+  var triangle = deflections_in(["120-00-01 L", "120-00-02 L", "120-00-03 L"])
+  _ = balance_deflections(edit triangle, Angle(10), Angle(10), fifteen_seconds)
+  expect "{triangle}" == `[119°59'59.0" L, 120°00'00.0" L, 120°00'01.0" L]`
+}
+
+test "deflections that are refused are left as they were" {
+  (book, end, reason) = each(
+    (["10 R", "179-59-59 R"], Angle(190, 0, 1), TraverseError.station_out_of_range(1)),
+    (["10 L", "179-59-59 L"], Angle(169, 59, 59), TraverseError.station_out_of_range(1)),
+    (["179-59-59 R", "179-59-59 R"], Angle(0), TraverseError.station_out_of_range(0)),
+    (
+      ["10 R", "10 L"],
+      Angle(0, 0, 15, 1),
+      TraverseError.outside_tolerance(Sweep { in_tenths: -151 }),
+    ),
+  )
+
+  var route = deflections_in(book)
+  expect balance_deflections(edit route, Angle(0), end, fifteen_seconds) fails reason
+  expect route == deflections_in(book)
+  expect balance_deflections(edit route[..0], Angle(0), end, fifteen_seconds) fails :no_stations
+}
