@@ -1,6 +1,9 @@
 // A page from an apprentice's practice book.
 
-import bearings { Angle, Arc, Bearing, Notation, balance }
+import bearings {
+  Angle, Arc, Bearing, Deflection, Notation, balance, balance_deflections, carry_deflections,
+  carry_loop, tolerance_for,
+}
 
 fn show_carries() {
   Console.print("Turn 85°46'19.5\" to the right of N 47°38'52.7\" E")
@@ -30,22 +33,49 @@ fn show_loop(field_book: [Str], tolerance: Angle) {
     return
   }
 
-  print_row("Corner", "Measured", "Correction", "Adjusted")
+  print_row("Corner", ["Measured", "Correction", "Adjusted"])
   for at, corner in measured {
-    print_row("{at + 1}", "{corner}", "{closing.correction(at)}", "{adjusted[at]}")
+    print_row("{at + 1}", ["{corner}", "{closing.correction(at)}", "{adjusted[at]}"])
   }
 
-  print_row("Total", "{closing.measured}", "", "{closing.required}")
+  print_row("Total", ["{closing.measured}", "", "{closing.required}"])
+  show_bearings(adjusted)
 }
 
-fn print_row(label: Str, measured: Str, correction: Str, adjusted: Str) {
-  cells = [measured, correction, adjusted].map(cell => cell.pad_start(14))
-  Console.print(label.pad_end(6) + cells.join(""))
+fn show_bearings(corners: [Angle]) {
+  Console.print("\nIts bearings, walked counterclockwise")
+  first_leg = Bearing.parse("N 47-38-52.7 E").azimuth()
+  for at, leg in carry_loop(corners, :interior, :counterclockwise, first_leg).list() {
+    label = if leg is :check(_) { "Check" } else { "{at + 1} to {(at + 1) % corners.size + 1}" }
+    Console.print("{label.pad_end(7)} {leg.direction().bearing()}")
+  }
+}
+
+fn show_route(field_book: [Str], start: Angle, end: Angle, k: Angle) {
+  tolerance = tolerance_for(field_book.size, k)
+  Console.print("\nBalance a route from {start} to {end}, with a tolerance of {tolerance}")
+  measured = field_book.map(entry => Deflection.parse(entry))
+  var adjusted = copy measured
+  closing = balance_deflections(edit adjusted, start, end, tolerance)
+
+  print_row("Point", ["Measured", "Correction", "Adjusted", "Leaving"], 16)
+  for at, leg in carry_deflections(adjusted, start).list() {
+    cells = ["{measured[at]}", "{closing.correction(at)}", "{adjusted[at]}", "{leg.answer}"]
+    print_row("{at + 1}", cells, 16)
+  }
+
+  print_row("Total", ["{closing.measured}", "", "{closing.required}"], 16)
+}
+
+fn print_row(label: Str, cells: [Text], width: Size = 14) {
+  Console.print(label.pad_end(6) + cells.map(cell => cell.pad_start(width)).join(""))
 }
 
 fn main() {
   show_carries()
   show_arcs()
+  route = ["15-20-10 R", "29-54-15 L", "24-34-12 R"]
+  show_route(route, start: Angle(350), end: Angle(359, 59, 57), k: Angle.parse_tolerance(`10"`))
   field_book = ["92-14-37", "131-23-43", "97-12-59", "89-03-01", "130-05-51.2"]
   show_loop(field_book, Angle.parse_tolerance(`15"`))
   show_loop(field_book, Angle.parse_tolerance(`10"`))

@@ -10,3 +10,12 @@ test "the practice page balances its loop, and refuses it under a tighter tolera
   expect page.lines().has(`5       130°05'51.2"   -0°00'02.2"  130°05'49.0"`)
   expect page.lines().last() == `Refused: the misclosure of 0°00'11.2" is outside the tolerance`
 }
+
+test "the practice page has a loop's bearings and a balanced route" {
+  var stdout = FakeStdout.new()
+  _ = with Console = edit stdout, Log = FakeLog.new() { main() }
+  page = stdout.out.utf8_lossy()
+  expect page.lines().has(`5 to 1  S 44°35'42.0" E`)
+  expect page.lines().has(`Check   N 47°38'52.7" E`)
+  expect page.lines().has(`3        24°34'12.0" R     -0°00'03.3"   24°34'08.7" R    359°59'57.0"`)
+}
