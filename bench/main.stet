@@ -1,6 +1,6 @@
 // Times the package's arithmetic, beside a plain sum that counts tenths and divides.
 
-import bearings { Angle, Arc, Sweep, balance, tenths_per_turn }
+import bearings { Angle, Arc, Sweep, balance, carry_angles, tenths_per_turn }
 import random
 import extra/timing
 
@@ -29,6 +29,10 @@ fn balanced(take corners: List<Angle>) -> List<Angle> {
   corners
 }
 
+fn last_direction(angles: [Angle]) -> Angle? {
+  carry_angles(angles, :right, Angle(0)).last()?.answer
+}
+
 fn main() {
   var rng = random.new(1)
   angles = List.filled_by(batch_size, _ => Angle.from_tenths(rng.below(tenths_per_turn)))
@@ -49,6 +53,7 @@ fn main() {
     bench.time("parse", texts, text => Angle.parse(text))
     bench.time_with_setup("balance 12", small_loop, list => copy list, balanced)
     bench.time_with_setup("balance a million", large_loop, list => copy list, balanced)
+    bench.time("carry a million", large_loop, list => last_direction(list))
   })
 
   Console.print(report.text())
