@@ -161,6 +161,12 @@ pub LoopLegs is Iterator {
       :check(@direction.turned(@corners[0], @hand))
     }
 
+    prove if 0 < @done < @corners.size {
+      tenths_in(@corners[1..@done + 1])
+        == tenths_in(@corners[1..@done]) + @corners[@done].in_tenths()
+    }
+
+    prove tenths_in(@corners) == @corners[0].in_tenths() + tenths_in(@corners[1..])
     @direction = leg.direction()
     @done += 1
     leg

@@ -209,7 +209,41 @@ pub fn Closing.of_angles(angles: [Angle], hand: Hand, start: Angle, end: Angle) 
     :left => unturned.minus(end)
   }
 
+  prove unturned.in_tenths() == direction_after(start, angles.size, 0, hand)
+  prove every total: Int {
+    (direction_after(start, angles.size, total, hand) == end.in_tenths())
+      == (total.floor_mod(12_960_000) == needed.in_tenths())
+  } by {
+    overshoots_by_excess(start, angles.size, total, hand, end, needed)
+  }
+
+  proof overshoots_by_excess(start, angles.size, tenths_in(angles), hand, end, needed)
   Closing.nearest(angles.size, Sweep.total(angles), needed)
+}
+
+// Angles overshoot the end by as much as their total exceeds the needed one, but for whole turns.
+proof fn overshoots_by_excess(
+  start: Angle,
+  count: Int,
+  total: Int,
+  hand: Hand,
+  end: Angle,
+  needed: Angle,
+) {
+  spec unturned = direction_after(start, count, 0, hand)
+  spec gap = end.in_tenths() - unturned
+  spec clockwise = direction_after(start, count, total, hand) - end.in_tenths()
+
+  require needed.in_tenths() == (if hand == :right { gap } else { -gap }).floor_mod(12_960_000)
+
+  claim (clockwise == 0) == (total.floor_mod(12_960_000) == needed.in_tenths())
+  claim short_way_around(if hand == :right { clockwise } else { -clockwise })
+    == short_way_around(total - needed.in_tenths())
+
+  spec rest = total.floor_mod(12_960_000)
+  prove direction_after(start, count, total, hand)
+    == (unturned + if hand == :right { rest } else { -rest }).floor_mod(12_960_000)
+  prove short_way_around(total - needed.in_tenths()) == short_way_around(rest - needed.in_tenths())
 }
 
 // Checks a traverse of deflections, in which the left ones count as negative. For a loop, give its
@@ -246,6 +280,19 @@ pub fn Closing.of_deflections(deflections: [Deflection], start: Angle, end: Angl
 // Any total that wraps to the needed angle closes the traverse, so the nearest one is required.
 fn Closing.nearest(count: Size, measured: Sweep, needed: Angle) -> Closing fails TraverseError {
   proved require count <= max_angles and measured.in_tenths.abs() <= count * tenths_per_turn
+  claim if count == 0 { fails :no_stations } else { succeeds }
+  claim if succeeds {
+    result.corner_count == count
+      and result.measured == measured
+      and result.required.wrapped() == needed
+      and result.misclosure().in_tenths == short_way_around(measured.in_tenths - needed.in_tenths())
+  }
+
+  claim if succeeds {
+    every total: Int {
+      if total.floor_mod(12_960_000) == needed.in_tenths() { is_best_total(result, total) }
+    }
+  }
 
   if count == 0 { fail :no_stations }
 
