@@ -133,6 +133,12 @@ pub spec fn direction_around(first_leg: Angle, corners: [Angle], done: Int, hand
   direction_after(first_leg, passed.size, tenths_in(passed), hand)
 }
 
+// Corners that add up to a loop's required total bring any direction back to itself.
+pub proof fn required_total_comes_back(first_leg: Angle, count: Int, side: Side, hand: Hand) {
+  claim direction_after(first_leg, count, required_tenths(count, side), hand)
+    == first_leg.in_tenths()
+}
+
 pub LoopLegs is Iterator {
   fn next(edit self) -> LoopLeg? {
     spec before = old self
