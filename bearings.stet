@@ -2,6 +2,8 @@
 
 pub module
 
+import cost
+
 part angle
 part arithmetic
 part working
