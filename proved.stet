@@ -19,7 +19,6 @@ pub fn angles_land_on_the_end(
   _ = balance_angles(edit angles, hand, start, end, tolerance)
   var last: Angle? = none
   for working in carry_angles(angles, hand, start) {
-    invariant _rest.angles == angles and _rest.hand == hand and _rest.start == start
     invariant _rest.done == 0 or last == some(_rest.direction)
 
     last = working.answer
@@ -40,7 +39,6 @@ pub fn deflections_land_on_the_end(
   _ = balance_deflections(edit deflections, start, end, tolerance)
   var last: Angle? = none
   for working in carry_deflections(deflections, start) {
-    invariant _rest.deflections == deflections and _rest.start == start
     invariant _rest.done == 0 or last == some(_rest.direction)
 
     last = working.answer

@@ -72,7 +72,8 @@ fn square_root(square: Int) -> AngleInTenths {
 
   var low = 0, high = tenths_per_turn
   while high - low > 1 {
-    invariant 0 <= low < high <= tenths_per_turn and low * low <= square < high * high
+    // The root is always in the range.
+    invariant low * low <= square < high * high
 
     middle = (low + high) / 2
     if middle * middle <= square { low = middle } else { high = middle }

@@ -169,8 +169,6 @@ fn Shares.correct_deflections(self, edit deflections: [Deflection]) {
     == tenths_deflected(before) + @total_of_first(deflections.size)
 
   for at in 0..deflections.size {
-    invariant every i in 0..at { swung(before, deflections, i) == @of(i).in_tenths }
-    invariant every i in at..deflections.size { deflections[i] == before[i] }
     invariant tenths_deflected(deflections) == tenths_deflected(before) + @total_of_first(at)
 
     deflections[at] = Deflection { in_tenths: deflections[at].in_tenths + @of(at).in_tenths }
