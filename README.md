@@ -1,6 +1,6 @@
 # Bearings and Arcs in Words
 
-A Stet package of exact angles for surveying. It works in degrees, minutes, seconds and tenths of a second, with no floating point, so it agrees with a hand calculation. It shows each carry, converts bearing notations, intersects arcs across north, and balances a loop of measured corners.
+A Stet package of exact angles for surveying. It works in degrees, minutes, seconds and tenths of a second, with no floating point, so it agrees with a hand calculation. It shows each carry, converts bearing notations, intersects arcs across north, balances a loop of measured corners or a traverse between known lines, and carries bearings along either.
 
 ## Using it
 
@@ -38,6 +38,23 @@ The last line prints the working:
     minutes: 38 + 6 + 1 carried = 45
     degrees: 47 + 85 = 132
 
+A traverse starts from the direction that arrives at its first station, and closes on the known direction that leaves its last:
+
+```stet
+import survey/bearings { Angle, Deflection, balance_deflections, carry_deflections, tolerance_for }
+
+fn main() {
+  var route = ["15-20-10 R", "29-54-15 L", "24-34-12 R"].map(entry => Deflection.parse(entry))
+  (start, end) = (Angle(350), Angle(359, 59, 57))
+  tolerance = tolerance_for(route.size, k: Angle.parse_tolerance(`10"`))  // 0°00'17.3"
+  closing = balance_deflections(edit route, start, end, tolerance)
+  Console.print("{closing.misclosure()} out")  // 0°00'10.0" out
+  for working in carry_deflections(route, start) {
+    Console.print("{working.answer}")  // 5°20'06.6", 335°25'48.3" and 359°59'57.0"
+  }
+}
+```
+
 demo/main.stet is a longer example. Build and run it with `stet build demo/main.stet -o tmp/demo && tmp/demo`.
 
 | To | Call |
@@ -52,35 +69,49 @@ demo/main.stet is a longer example. Build and run it with `stet build demo/main.
 | Check a loop | `Closing.of(corners, side)` has `measured`, `required`, `misclosure()` and `correction(index)`. The side is `:interior` or `:exterior`. |
 | Read a tolerance | `Angle.parse_tolerance(text)` refuses `30`, which `Angle.parse` would take for 30°. It also reads `90"` and `75'`. |
 | Balance a loop in place | `balance(edit corners, side, tolerance)` returns that `Closing`, or fails with a `LoopError`. |
+| Let a tolerance grow | `tolerance_for(station_count, k)` is k times the count's square root, or fails with a `ToleranceError`. |
+| Use deflections | `Deflection.parse("12°30' R")` or `Deflection.of(angle, hand)`, where the hand is `:right` or `:left`. It has `angle()`, `hand()` and a signed `in_tenths`. |
+| Carry a direction through one station | `arriving.turned(angle, hand)` or `arriving.deflected(deflection)` gives a working, whose `answer` is the leaving direction. |
+| Carry it along a traverse | Loop over `carry_angles(angles, hand, start)` or `carry_deflections(deflections, start)`, for each station's working. |
+| Carry it around a loop | Loop over `carry_loop(corners, side, walk, first_leg)`, where the walk is `:clockwise` or `:counterclockwise`. It gives `:first(direction)`, a `:carried(working)` for each other leg, and then `:check(working)`. Each has a `direction()`. |
+| Check a traverse | `Closing.of_angles(angles, hand, start, end)` or `Closing.of_deflections(deflections, start, end)`. Its `corner_count` is the number of stations. |
+| Balance a traverse in place | `balance_angles(edit angles, hand, start, end, tolerance)` or `balance_deflections(edit deflections, start, end, tolerance)` returns that `Closing`, or fails with a `TraverseError`. For a loop of deflections, give its start as the end too. |
 
-Angles, bearings and tolerances may be typed as plats and deeds write them: `N 47°-38'-52" E`, `N47d38m52sE`, `N. 47 deg. 38 min. 52 sec. E.` or `North 47 degrees, 38 minutes, and 52 seconds, East`. `Due North` and the other three are bearings too. NOTES.md has the exact rules.
+Angles, bearings, deflections and tolerances may be typed as plats and deeds write them: `N 47°-38'-52" E`, `N47d38m52sE`, `N. 47 deg. 38 min. 52 sec. E.` or `North 47 degrees, 38 minutes, and 52 seconds, East`. `Due North` and the other three are bearings too. NOTES.md has the exact rules.
 
 ## How it works
 
 An angle is one 32-bit `word`, and an arc is two. Each field holds its value plus a bias, so that it overflows exactly when its column would carry: 59 seconds is stored as 63, in six bits. One addition then makes all four carries, and a mask gives the bias back to the fields that carried. angle.stet has the layout.
 
-On one x86-64 core, bench/main.stet measures about 2 ns for a sum (10 ns by counting tenths and dividing), 4 ns to intersect two arcs, 60 ns to balance 12 corners, and 4 ms to balance a million.
+On one x86-64 core, bench/main.stet measures about 2 ns for a sum (10 ns by counting tenths and dividing), 4 ns to intersect two arcs, 60 ns to balance 12 corners, 4 ms to balance a million, and 6 ms to carry a direction through a million.
 
 ## What's proved
 
 - Sums and differences are exact, apart from wrapping through north. In each step that's shown, the column balances and takes up the carry of the one before, and the steps give the same answer.
 - Every character of a printed working is what its two angles give on paper. on_paper.stet says what that is.
-- A printed `Angle`, `Sweep`, `Arc` or `Bearing`, in marks or in words, has the right digits, sign and compass points, and never has sixty minutes or sixty seconds. That holds for `text_in` too, whose decimals are rounded to the nearest last place.
+- A printed `Angle`, `Sweep`, `Arc`, `Deflection` or `Bearing`, in marks or in words, has the right digits, sign, side and compass points, and never has sixty minutes or sixty seconds. That holds for `text_in` too, whose decimals are rounded to the nearest last place.
 - If a typed angle or bearing is accepted, each of its parts is the number that was typed with that mark or in that place. None is carried, dropped or rounded, and a bearing's quadrant is the one that was typed. `Due North` and the like give the point that they name. typed.stet says what that means.
+- If a typed deflection is accepted, its parts are the ones that were typed, in the same way. It's less than 180°, and turns to the side that its text ends with, unless it's zero.
 - If a typed tolerance is accepted, its first number has a mark, and it's exactly as large as the parts that were typed, each in the unit of its mark or its place.
 - If a decimal is accepted, it has nothing before it but blanks, and nothing after it but blanks and its own unit. It's less than a whole turn, and is read as the nearest tenth of a second, however many digits it has. A tie goes to the even tenth.
 - An azimuth that's turned into a `Bearing` and back is unchanged, and the bearing's angle is at most 90°. A bearing that's turned into an azimuth and back is unchanged too, except that a cardinal point may be written from its other side.
 - An overlap has every direction that's in both arcs and no other, and its two pieces share none. Each piece starts where one of the arcs starts, and ends where one ends.
-- A `Closing` has the loop's true measured total, required total and misclosure. Its corrections add up to exactly the opposite of that misclosure, differ by at most a tenth of a second, and never go the wrong way. The odd tenths go to the first corners.
+- A `Closing` has the loop's or the traverse's true measured total, required total and misclosure. Its corrections add up to exactly the opposite of that misclosure, differ by at most a tenth of a second, and never go the wrong way. The odd tenths go to the first corners.
 - `balance` moves each corner by its correction, so the adjusted corners add up exactly to the required total.
 - A loop is refused if and only if it has fewer than three corners, is outside the tolerance, or has a corner that its correction would take below 0° or up to 360°. The refusal gives the true misclosure, or the index of the first such corner, and changes no corner.
-- Arithmetic, steps, arcs, reading and balancing allocate nothing. Printing does. The compiler checks this in the package's own native builds, and not in a program that imports it. To have it checked there, put `claim never allocates` on the function that calls the package.
+- Carrying gives one working for each station, in order. It's the arriving line's back azimuth plus an angle to the right or minus one to the left, or the arriving azimuth plus or minus a deflection. Its answer arrives at the next station. A loop gives its first leg, its other legs and then the check, turned the way that its side and walk call for. It's refused if and only if it has fewer than three corners.
+- A traverse's required total reaches the closing direction. No other total that does is nearer to the measured one, or as near and smaller.
+- Balancing a traverse moves each angle or deflection by its correction. Carrying them then lands exactly on the closing direction, and a balanced loop's check is exactly its first leg. proved.stet makes those calls.
+- A traverse is refused if and only if it has no stations, is outside the tolerance, or has a station that its correction would take out of range. The refusal gives the true misclosure, or the index of the first such station, and changes nothing.
+- `tolerance_for` is rounded down exactly. It refuses only a count below one or a result of a whole turn or more, and always refuses those.
+- Balancing takes at most 4 steps for each corner or station, and 16 more. Each carried direction takes at most 16. A step is Stet's measure of work, and is about one pass of a loop.
+- Arithmetic, steps, arcs, reading, carrying and balancing allocate nothing. Printing does. The compiler checks this in the package's own native builds, and not in a program that imports it. To have it checked there, put `claim never allocates` on the function that calls the package.
 - No call panics if its arguments are in range, whatever text it's given.
 
 ## What's only tested, or checked as it runs
 
-- Which texts are accepted, and the reason that's given for refusing one. The proofs about reading would allow a reader that refused good text. In an angle, a bearing or a tolerance, they'd also allow one that passed over a stray sign, letter or comma, or that took `m` or `s` for a mark anywhere. tests/typing.tests compares those three with a model, on every way of joining up to three numbers from a list of marks and separators, and on generated entries with slips. tests/plats.tests and tests/tolerance.tests have examples, and tolerances of drawn sizes. For decimals, every whole number of each unit is read, and the refusals are checked by examples, including a point with no digits after it. tests/fractions.tests checks that a fraction is read at its true size or refused, whether it has a point or a comma, before or after its mark.
+- Which texts are accepted, and the reason that's given for refusing one. The proofs about reading would allow a reader that refused good text. In an angle, a bearing, a deflection or a tolerance, they'd also allow one that passed over a stray sign, letter or comma, or that took `m` or `s` for a mark anywhere. tests/typing.tests compares angles, bearings and tolerances with a model, and deflections with angles, on every way of joining up to three numbers from a list of marks and separators, and on generated entries with slips. tests/plats.tests and tests/tolerance.tests have examples, and tolerances of drawn sizes. For decimals, every whole number of each unit is read, and the refusals are checked by examples, including a point with no digits after it. tests/fractions.tests checks that a fraction is read at its true size or refused, whether it has a point or a comma, before or after its mark.
 - That what's printed is accepted again, and gives the same direction. test/every_angle.stet prints all 12,960,000 angles, and reads each back from every notation.
-- How an `Overlap` is printed, and the messages of errors, apart from the one that gives a misclosure. Each has an example.
-- The optimized vector loops. The proofs are about the source, so test/large_loop.sh balances loops of up to half a million corners in an optimized build.
+- How an `Overlap` is printed, and the messages of errors, apart from the one that gives a loop's misclosure. Each has an example.
+- The optimized vector loops. The proofs are about the source, so test/large_loop.sh balances loops of up to half a million corners in an optimized build. test/large_traverse.sh balances and carries a million stations of each kind.
 - An argument that's out of range panics: a part given to `Angle(…)`, a count given to `Angle.from_tenths`, an index given to `correction`, or a list of more than 2^39 angles.
