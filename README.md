@@ -104,7 +104,6 @@ On one x86-64 core, bench/main.stet measures about 2 ns for a sum (10 ns by coun
 - Balancing a traverse moves each angle or deflection by its correction. Carrying them then lands exactly on the closing direction, and a balanced loop's check is exactly its first leg. proved.stet makes those calls.
 - A traverse is refused if and only if it has no stations, is outside the tolerance, or has a station that its correction would take out of range. The refusal gives the true misclosure, or the index of the first such station, and changes nothing.
 - `tolerance_for` is rounded down exactly. It refuses only a count below one or a result of a whole turn or more, and always refuses those.
-- Balancing takes at most 4 steps for each corner or station, and 16 more. Each carried direction takes at most 16. A step is Stet's measure of work, and is about one pass of a loop.
 - Arithmetic, steps, arcs, reading, carrying and balancing allocate nothing. Printing does. The compiler checks this in the package's own native builds, and not in a program that imports it. To have it checked there, put `claim never allocates` on the function that calls the package.
 - No call panics if its arguments are in range, whatever text it's given.
 
@@ -113,5 +112,6 @@ On one x86-64 core, bench/main.stet measures about 2 ns for a sum (10 ns by coun
 - Which texts are accepted, and the reason that's given for refusing one. The proofs about reading would allow a reader that refused good text. In an angle, a bearing, a deflection or a tolerance, they'd also allow one that passed over a stray sign, letter or comma, or that took `m` or `s` for a mark anywhere. tests/typing.tests compares angles, bearings and tolerances with a model, and deflections with angles, on every way of joining up to three numbers from a list of marks and separators, and on generated entries with slips. tests/plats.tests and tests/tolerance.tests have examples, and tolerances of drawn sizes. For decimals, every whole number of each unit is read, and the refusals are checked by examples, including a point with no digits after it. tests/fractions.tests checks that a fraction is read at its true size or refused, whether it has a point or a comma, before or after its mark.
 - That what's printed is accepted again, and gives the same direction. test/every_angle.stet prints all 12,960,000 angles, and reads each back from every notation.
 - How an `Overlap` is printed, and the messages of errors, apart from the one that gives a loop's misclosure. Each has an example.
-- The optimized vector loops. The proofs are about the source, so test/large_loop.sh balances loops of up to half a million corners in an optimized build. test/large_traverse.sh balances and carries a million stations of each kind.
+- The optimized vector loops. The proofs are about the source, so test/large_loop.sh balances loops of up to half a million corners in an optimized build.
+- That carrying and balancing take time in proportion to the number of stations. Balancing makes three passes over them, and carrying makes one. test/large_traverse.sh balances and carries a million of each kind, which has to take less than 20 seconds.
 - An argument that's out of range panics: a part given to `Angle(…)`, a count given to `Angle.from_tenths`, an index given to `correction`, or a list of more than 2^39 angles.

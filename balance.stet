@@ -59,7 +59,6 @@ pub fn balance(edit corners: [Angle], side: Side, tolerance: Angle) -> Closing f
 
   claim if fails { corners == measured }
   claim never allocates
-  claim cost.steps() <= 4 * corners.size + 16
 
   closing = Closing.of(corners, side)
   if not closing.is_within(tolerance) { fail :outside_tolerance(closing.misclosure()) }

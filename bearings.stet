@@ -2,8 +2,6 @@
 
 pub module
 
-import cost
-
 part angle
 part arithmetic
 part working

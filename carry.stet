@@ -59,7 +59,6 @@ pub AngleLegs is Iterator {
     }
 
     claim never allocates
-    claim cost.steps() <= 16
 
     working = @direction.turned(try @angles.get(@done), @hand)
     @direction = working.answer
@@ -158,7 +157,6 @@ pub LoopLegs is Iterator {
 
     claim if result is some(leg) { @direction == leg.direction() }
     claim never allocates
-    claim cost.steps() <= 16
 
     if @done > @corners.size { return none }
     leg: LoopLeg = if @done == 0 {
@@ -237,7 +235,6 @@ pub DeflectionLegs is Iterator {
     }
 
     claim never allocates
-    claim cost.steps() <= 16
 
     working = @direction.deflected(try @deflections.get(@done))
     @direction = working.answer

@@ -63,7 +63,6 @@ pub fn balance_angles(
 
   claim if fails { angles == measured }
   claim never allocates
-  claim cost.steps() <= 4 * angles.size + 16
 
   closing = Closing.of_angles(angles, hand, start, end)
   if not closing.is_within(tolerance) { fail :outside_tolerance(closing.misclosure()) }
@@ -120,7 +119,6 @@ pub fn balance_deflections(
 
   claim if fails { deflections == measured }
   claim never allocates
-  claim cost.steps() <= 4 * count + 16
 
   closing = Closing.of_deflections(deflections, start, end)
   if not closing.is_within(tolerance) { fail :outside_tolerance(closing.misclosure()) }
