@@ -18,5 +18,6 @@ part balance
 part deflection
 part carry
 part traverse
+part rounded
 
 must not panic

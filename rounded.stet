@@ -1,0 +1,103 @@
+// Prints to the nearest second or minute, as a plat does. Only the text is ever rounded.
+
+part of bearings
+
+// The last part that's printed.
+pub table Precision | tenths: Int {
+  second            | tenths_per_second
+  minute            | tenths_per_minute
+}
+
+// Prints as 47°38'53" or 47°39'. It doesn't wrap, since this may be a corner and not a direction,
+// so an angle just short of a whole turn prints as 360°00'00".
+pub fn Angle.text_to_nearest(self, precision: Precision) -> Text {
+  claim result.bytes == in_whole_marks(rounded_to(@in_tenths(), precision), precision)
+  claim has_no_sixty(result.bytes, precision)
+
+  Rounded(@in_tenths(), precision).marks()
+}
+
+// Prints as 540°00'11" or -19°21'. One that rounds to zero has no sign.
+pub fn Sweep.text_to_nearest(self, precision: Precision) -> Text {
+  claim result.bytes == in_whole_marks(rounded_to(@in_tenths, precision), precision)
+  claim has_no_sixty(result.bytes, precision)
+
+  rounded = Rounded(@in_tenths, precision)
+  "{if rounded.is_negative { "-" } else { "" }}{rounded.marks()}"
+}
+
+// The parts of a rounded figure. It isn't an Angle, since it may be a whole turn or more, or a
+// Sweep, since the largest of those would overflow as it rounded up.
+data Rounded {
+  precision: Precision,
+  is_negative: Bool,
+  degrees: Size,
+  minutes: Minutes,
+  seconds: Seconds,
+}
+
+fn Rounded.new(tenths: Int, precision: Precision) -> Rounded {
+  spec nearest = rounded_to(tenths, precision)
+
+  claim result.precision == precision and result.is_negative == (nearest < 0)
+  claim result.degrees * 36_000 + result.minutes * 600 + result.seconds * 10 == nearest.abs()
+
+  count = tenths.mul_div(1, precision.tenths, :half_even) else never
+  seconds = count.abs() * (precision.tenths / tenths_per_second)
+  Rounded {
+    precision,
+    is_negative: count < 0,
+    degrees: seconds / 3600,
+    minutes: seconds / 60 % 60,
+    seconds: seconds % 60,
+  }
+}
+
+// Its size in marks, with no sign.
+fn Rounded.marks(self) -> Text {
+  to_minute = "{@degrees}°{@minutes.zero_pad(2)}'"
+  match @precision {
+    :second => "{to_minute}{@seconds.zero_pad(2)}\""
+    :minute => to_minute
+  }
+}
+
+// The count of tenths that's printed for an exact one. This doesn't use Precision's table, so it
+// checks that too.
+pub spec fn rounded_to(count: Int, precision: Precision) -> Int {
+  match precision {
+    :second => nearest_to(count, 10) * 10
+    :minute => nearest_to(count, 600) * 600
+  }
+}
+
+// A rounded figure is at most half a second or half a minute out, and printing it drops nothing
+// more. Its sign makes no difference to its size.
+pub proof fn rounding_stays_close(count: Int) {
+  spec to_second = rounded_to(count, :second)
+  spec to_minute = rounded_to(count, :minute)
+
+  claim (to_second - count).abs() <= 5 and to_second % 10 == 0
+  claim (to_minute - count).abs() <= 300 and to_minute % 600 == 0
+  claim rounded_to(-count, :second) == -to_second and rounded_to(-count, :minute) == -to_minute
+}
+
+// How a count of tenths is written, once it's a whole number of seconds or minutes.
+pub spec fn in_whole_marks(count: Int, precision: Precision) -> [u8] {
+  sign = if count < 0 { "-" } else { "" }
+  minutes = count.abs() / 600 % 60
+  seconds = count.abs() / 10 % 60
+  "{sign}{count.abs() / 36_000}°{minutes / 10}{minutes % 10}'" + match precision {
+    :second => "{seconds / 10}{seconds % 10}\""
+    :minute => ""
+  }
+}
+
+// Whether the text ends in MM'SS" or MM', where MM and SS each begin with a digit from 0 to 5.
+spec fn has_no_sixty(text: [u8], precision: Precision) -> Bool {
+  at = text.size - if precision == :second { 6 } else { 3 }
+  at >= 0
+    and text[at] is '0'..='5'
+    and text[at + 2] == '\''
+    and if precision == :second { text[at + 3] is '0'..='5' and text[at + 5] == '"' }
+}
