@@ -98,8 +98,11 @@ pub fn Bearing.in_words(self) -> Text {
 
 // How a bearing is written. These don't use Quadrant's table, so they check it too.
 pub spec fn bearing_in_marks(bearing: Bearing) -> [u8] {
-  angle = in_marks(bearing.angle.in_tenths())
-  match bearing.quadrant {
+  between_initials(bearing.quadrant, in_marks(bearing.angle.in_tenths()))
+}
+
+pub spec fn between_initials(quadrant: Quadrant, angle: [u8]) -> [u8] {
+  match quadrant {
     :north_east => "N " + angle + " E"
     :south_east => "S " + angle + " E"
     :south_west => "S " + angle + " W"
@@ -114,7 +117,11 @@ pub spec fn bearing_in_words(bearing: Bearing) -> [u8] {
     + counted(count / 600 % 60, " minute")
     + " {count / 10 % 60}.{count % 10} seconds"
 
-  match bearing.quadrant {
+  between_names(bearing.quadrant, angle)
+}
+
+pub spec fn between_names(quadrant: Quadrant, angle: [u8]) -> [u8] {
+  match quadrant {
     :north_east => "North " + angle + " East"
     :south_east => "South " + angle + " East"
     :south_west => "South " + angle + " West"

@@ -26,6 +26,39 @@ pub fn Sweep.text_to_nearest(self, precision: Precision) -> Text {
   "{if rounded.is_negative { "-" } else { "" }}{rounded.marks()}"
 }
 
+// Prints as S 46°34'48" E or S 46°35' E. It keeps its compass points, even at 0° or 90°.
+pub fn Bearing.text_to_nearest(self, precision: Precision) -> Text {
+  spec nearest = rounded_to(@angle.in_tenths(), precision)
+
+  claim result.bytes == between_initials(@quadrant, in_whole_marks(nearest, precision))
+  claim has_no_sixty(result.bytes[..result.size - 2], precision)
+
+  angle = @angle.text_to_nearest(precision)
+  "{@quadrant.from.first_chars(1)} {angle} {@quadrant.toward.first_chars(1)}"
+}
+
+// Prints as South 46 degrees 34 minutes 48 seconds East, or South 46 degrees 35 minutes East.
+pub fn Bearing.in_words_to_nearest(self, precision: Precision) -> Text {
+  spec nearest = rounded_to(@angle.in_tenths(), precision)
+
+  claim result.bytes == between_names(@quadrant, in_whole_words(nearest, precision))
+  claim not has_sixty_before(result.bytes, " m") and not has_sixty_before(result.bytes, " s")
+
+  "{@quadrant.from} {Rounded(@angle.in_tenths(), precision).words()} {@quadrant.toward}"
+}
+
+// Prints as 29°54'18" L or 29°54' L. One that rounds to zero has R, as zero does.
+pub fn Deflection.text_to_nearest(self, precision: Precision) -> Text {
+  spec nearest = rounded_to(@in_tenths, precision)
+
+  claim result.bytes
+    == in_whole_marks(nearest.abs(), precision) + if nearest < 0 { " L" } else { " R" }
+  claim has_no_sixty(result.bytes[..result.size - 2], precision)
+
+  rounded = Rounded(@in_tenths, precision)
+  "{rounded.marks()} {if rounded.is_negative { "L" } else { "R" }}"
+}
+
 // The parts of a rounded figure. It isn't an Angle, since it may be a whole turn or more, or a
 // Sweep, since the largest of those would overflow as it rounded up.
 data Rounded {
@@ -62,6 +95,15 @@ fn Rounded.marks(self) -> Text {
   }
 }
 
+// Its size in words, with no sign.
+fn Rounded.words(self) -> Text {
+  to_minute = "{@degrees.with_noun("degree")} {@minutes.with_noun("minute")}"
+  match @precision {
+    :second => "{to_minute} {@seconds.with_noun("second")}"
+    :minute => to_minute
+  }
+}
+
 // The count of tenths that's printed for an exact one. This doesn't use Precision's table, so it
 // checks that too.
 pub spec fn rounded_to(count: Int, precision: Precision) -> Int {
@@ -91,6 +133,16 @@ pub spec fn in_whole_marks(count: Int, precision: Precision) -> [u8] {
     :second => "{seconds / 10}{seconds % 10}\""
     :minute => ""
   }
+}
+
+pub spec fn in_whole_words(count: Int, precision: Precision) -> [u8] {
+  counted(count / 36_000, " degree")
+    + " "
+    + counted(count / 600 % 60, " minute")
+    + match precision {
+      :second => " " + counted(count / 10 % 60, " second")
+      :minute => ""
+    }
 }
 
 // Whether the text ends in MM'SS" or MM', where MM and SS each begin with a digit from 0 to 5.

@@ -58,3 +58,54 @@ test "a rounded total or correction has a sign, unless it rounds to zero" {
   expect Sweep { in_tenths }.text_to_nearest(:second) == to_second
   expect Sweep { in_tenths }.text_to_nearest(:minute) == to_minute
 }
+
+test "a rounded bearing keeps its two compass points" {
+  (exact, to_second, to_minute) = each(
+    (`S 46°34'47.8" E`, `S 46°34'48" E`, "S 46°35' E"),
+    (`N 0°00'00.3" W`, `N 0°00'00" W`, "N 0°00' W"),
+    (`S 89°59'59.9" W`, `S 90°00'00" W`, "S 90°00' W"),
+    (`S 10°20'30.5" E`, `S 10°20'30" E`, "S 10°21' E"),
+    (`N 10°20'30.0" E`, `N 10°20'30" E`, "N 10°20' E"),
+  )
+
+  expect Bearing.parse(exact).text_to_nearest(:second) == to_second
+  expect Bearing.parse(exact).text_to_nearest(:minute) == to_minute
+}
+
+test "a rounded bearing in words has one of any unit in the singular" {
+  (exact, precision, words) = each(
+    (`S 46°34'47.8" E`, Precision.second, "South 46 degrees 34 minutes 48 seconds East"),
+    (`S 46°34'47.8" E`, :minute, "South 46 degrees 35 minutes East"),
+    (`N 1°01'01.2" W`, :second, "North 1 degree 1 minute 1 second West"),
+    (`N 1°01'01.2" W`, :minute, "North 1 degree 1 minute West"),
+    ("S 12° W", :second, "South 12 degrees 0 minutes 0 seconds West"),
+    ("S 12° W", :minute, "South 12 degrees 0 minutes West"),
+    (`N 0°59'59.5" E`, :second, "North 1 degree 0 minutes 0 seconds East"),
+    (`N 1°59'30.0" E`, :minute, "North 2 degrees 0 minutes East"),
+  )
+
+  expect Bearing.parse(exact).in_words_to_nearest(precision) == words
+}
+
+test "a rounded bearing is read back in its quadrant, within half a unit" (bearing: Bearing) {
+  (precision, half) = each((Precision.second, 5), (:minute, 300))
+  read_back = Bearing.parse(bearing.text_to_nearest(precision))
+  expect Bearing.parse(bearing.in_words_to_nearest(precision)) == read_back
+  expect read_back.quadrant == bearing.quadrant
+  expect (read_back.angle.in_tenths() - bearing.angle.in_tenths()).abs() <= half
+}
+
+test "a rounded deflection keeps its side, unless it rounds to zero" {
+  (exact, to_second, to_minute) = each(
+    (`29°54'18.3" L`, `29°54'18" L`, "29°54' L"),
+    (`15°20'06.6" R`, `15°20'07" R`, "15°20' R"),
+    (`0°00'02.0" L`, `0°00'02" L`, "0°00' R"),
+    (`0°00'00.5" L`, `0°00'00" R`, "0°00' R"),
+    (`10°20'31.5" L`, `10°20'32" L`, "10°21' L"),
+    (`10°20'30.0" L`, `10°20'30" L`, "10°20' L"),
+    (`179°59'59.7" L`, `180°00'00" L`, "180°00' L"),
+  )
+
+  expect Deflection.parse(exact).text_to_nearest(:second) == to_second
+  expect Deflection.parse(exact).text_to_nearest(:minute) == to_minute
+}
