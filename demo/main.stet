@@ -43,11 +43,13 @@ fn show_loop(field_book: [Str], tolerance: Angle) {
 }
 
 fn show_bearings(corners: [Angle]) {
-  Console.print("\nIts bearings, walked counterclockwise")
+  Console.print("\nIts bearings, walked counterclockwise, exact and to the nearest second")
   first_leg = Bearing.parse("N 47-38-52.7 E").azimuth()
   for at, leg in carry_loop(corners, :interior, :counterclockwise, first_leg).list() {
     label = if leg is :check(_) { "Check" } else { "{at + 1} to {(at + 1) % corners.size + 1}" }
-    Console.print("{label.pad_end(7)} {leg.direction().bearing()}")
+    bearing = leg.direction().bearing()
+    exact = "{bearing}".pad_end(18)
+    Console.print("{label.pad_end(7)} {exact} {bearing.text_to_nearest(:second)}")
   }
 }
 
