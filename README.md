@@ -55,6 +55,8 @@ fn main() {
 }
 ```
 
+A loop of deflections closes at any whole number of turns, since one that crosses itself can truly total 0°. If your loop doesn't cross itself, look at `closing.required`. It should be 360° or -360°, and any other total means a slip in the booking.
+
 demo/main.stet is a longer example. Build and run it with `stet build demo/main.stet -o tmp/demo && tmp/demo`.
 
 | To | Call |

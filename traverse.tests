@@ -139,6 +139,13 @@ test "a loop of deflections closes on its start" {
   expect "{triangle}" == `[119°59'59.0" L, 120°00'00.0" L, 120°00'01.0" L]`
 }
 
+test "a loop of deflections that crosses itself closes at 0°" {
+  var bow_tie = deflections_in(["135-00-04 R", "135 L", "135 L", "135 R"])
+  closing = balance_deflections(edit bow_tie, Angle(0), Angle(0), fifteen_seconds)
+  expect "{closing.required}" == `0°00'00.0"`
+  expect "{bow_tie}" == `[135°00'03.0" R, 135°00'01.0" L, 135°00'01.0" L, 134°59'59.0" R]`
+}
+
 test "deflections that are refused are left as they were" {
   (book, end, reason) = each(
     (["10 R", "179-59-59 R"], Angle(190, 0, 1), TraverseError.station_out_of_range(1)),
