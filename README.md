@@ -1,6 +1,6 @@
 # Bearings and Arcs in Words
 
-A Stet package of exact angles for surveying. It works in degrees, minutes, seconds and tenths of a second, with no floating point, so it agrees with a hand calculation. It shows each carry, converts bearing notations, intersects arcs across north, balances a loop of measured corners or a traverse between known lines, and carries bearings along either.
+A Stet package of exact angles for surveying. It works in degrees, minutes, seconds and tenths of a second, with no floating point, so it agrees with a hand calculation. It shows each carry, converts bearing notations, intersects arcs across north, balances a loop of measured corners or a traverse between known lines, and carries bearings along either. It prints exactly, or to the nearest second or minute if you ask.
 
 ## Using it
 
@@ -13,6 +13,7 @@ fn main() {
   // Turn an angle from a bearing.
   ahead = Bearing.parse("N 47-38-52.7 E").azimuth().plus(Angle.parse("85-46-19.5"))
   Console.print("{ahead} is {ahead.bearing()}")  // 133°25'12.2" is S 46°34'47.8" E
+  Console.print(ahead.bearing().text_to_nearest(:second))  // S 46°34'48" E
 
   // Intersect two arcs that pass through north.
   overlap = Arc(Angle(340), Angle(25, 30)).intersect(Arc(Angle(355), Angle(80)))
@@ -67,6 +68,7 @@ demo/main.stet is a longer example. Build and run it with `stet build demo/main.
 | Show the carries or borrows | `a.show_plus(b)` or `a.show_minus(b)`. Print it, or lay out each `step(column)` yourself. |
 | Use quadrant bearings | `a.bearing()`, `Bearing.of(quadrant, angle)`, `Bearing.parse(text)`, and a bearing's `azimuth()` and `in_words()` |
 | Convert notations | `a.text_in(notation)` and `Angle.parse_in(text, notation)`, with `:azimuth`, `:south_azimuth`, `:quadrant`, `:words`, `:decimal_degrees`, `:gons` or `:mils` |
+| Print as a plat does | `x.text_to_nearest(precision)` on an `Angle`, `Bearing`, `Deflection` or `Sweep`, and a bearing's `in_words_to_nearest(precision)`. The precision is `:second` or `:minute`. Totals, misclosures and corrections are `Sweep`s. For an azimuth from south, print `a.reversed()`. |
 | Use arcs | `Arc(from, to)` runs clockwise and includes both ends. It has `width()`, `contains(a)` and `intersect(other)`, which gives `:apart`, `:one(arc)` or `:two(first, second)`. |
 | Check a loop | `Closing.of(corners, side)` has `measured`, `required`, `misclosure()` and `correction(index)`. The side is `:interior` or `:exterior`. |
 | Read a tolerance | `Angle.parse_tolerance(text)` refuses `30`, which `Angle.parse` would take for 30°. It also reads `90"` and `75'`. |
@@ -81,6 +83,8 @@ demo/main.stet is a longer example. Build and run it with `stet build demo/main.
 
 Angles, bearings, deflections and tolerances may be typed as plats and deeds write them: `N 47°-38'-52" E`, `N47d38m52sE`, `N. 47 deg. 38 min. 52 sec. E.` or `North 47 degrees, 38 minutes, and 52 seconds, East`. `Due North` and the other three are bearings too. NOTES.md has the exact rules.
 
+Rounding changes only the text, so rounded corners or corrections may not add up to their total. It never wraps: 359°59'59.7" prints as `360°00'00"`.
+
 ## How it works
 
 An angle is one 32-bit `word`, and an arc is two. Each field holds its value plus a bias, so that it overflows exactly when its column would carry: 59 seconds is stored as 63, in six bits. One addition then makes all four carries, and a mask gives the bias back to the fields that carried. angle.stet has the layout.
@@ -92,6 +96,7 @@ On one x86-64 core, bench/main.stet measures about 2 ns for a sum (10 ns by coun
 - Sums and differences are exact, apart from wrapping through north. In each step that's shown, the column balances and takes up the carry of the one before, and the steps give the same answer.
 - Every character of a printed working is what its two angles give on paper. on_paper.stet says what that is.
 - A printed `Angle`, `Sweep`, `Arc`, `Deflection` or `Bearing`, in marks or in words, has the right digits, sign, side and compass points, and never has sixty minutes or sixty seconds. That holds for `text_in` too, whose decimals are rounded to the nearest last place.
+- A figure that's printed to the nearest second or minute is the exact value rounded once, with a tie going to the even one whatever its sign or side. So it's never more than half a second or half a minute out. It has the right digits and words, and never has sixty minutes or sixty seconds. A bearing keeps its compass points, and a figure that rounds to zero has no minus sign, or has `R` if it's a deflection.
 - If a typed angle or bearing is accepted, each of its parts is the number that was typed with that mark or in that place. None is carried, dropped or rounded, and a bearing's quadrant is the one that was typed. `Due North` and the like give the point that they name. typed.stet says what that means.
 - If a typed deflection is accepted, its parts are the ones that were typed, in the same way. It's less than 180°, and turns to the side that its text ends with, unless it's zero.
 - If a typed tolerance is accepted, its first number has a mark, and it's exactly as large as the parts that were typed, each in the unit of its mark or its place.
@@ -112,7 +117,7 @@ On one x86-64 core, bench/main.stet measures about 2 ns for a sum (10 ns by coun
 ## What's only tested, or checked as it runs
 
 - Which texts are accepted, and the reason that's given for refusing one. The proofs about reading would allow a reader that refused good text. In an angle, a bearing, a deflection or a tolerance, they'd also allow one that passed over a stray sign, letter or comma, or that took `m` or `s` for a mark anywhere. tests/typing.tests compares angles, bearings and tolerances with a model, and deflections with angles, on every way of joining up to three numbers from a list of marks and separators, and on generated entries with slips. tests/plats.tests and tests/tolerance.tests have examples, and tolerances of drawn sizes. For decimals, every whole number of each unit is read, and the refusals are checked by examples, including a point with no digits after it. tests/fractions.tests checks that a fraction is read at its true size or refused, whether it has a point or a comma, before or after its mark.
-- That what's printed is accepted again, and gives the same direction. test/every_angle.stet prints all 12,960,000 angles, and reads each back from every notation.
+- That what's printed exactly is accepted again, and gives the same direction. test/every_angle.stet prints all 12,960,000 angles, and reads each back from every notation. Of the rounded forms, generated bearings are read back. An angle that rounds up to 360°, or a deflection that rounds up to 180°, is refused if it's typed in.
 - How an `Overlap` is printed, and the messages of errors, apart from the one that gives a loop's misclosure. Each has an example.
 - The optimized vector loops. The proofs are about the source, so test/large_loop.sh balances loops of up to half a million corners in an optimized build.
 - That carrying and balancing take time in proportion to the number of stations. Balancing makes three passes over them, and carrying makes one. test/large_traverse.sh balances and carries a million of each kind, which has to take less than 20 seconds.
