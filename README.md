@@ -93,30 +93,52 @@ On one x86-64 core, bench/main.stet measures about 2 ns for a sum (10 ns by coun
 
 ## What's proved
 
-- Sums and differences are exact, apart from wrapping through north. In each step that's shown, the column balances and takes up the carry of the one before, and the steps give the same answer.
-- Every character of a printed working is what its two angles give on paper. on_paper.stet says what that is.
-- A printed `Angle`, `Sweep`, `Arc`, `Deflection` or `Bearing`, in marks or in words, has the right digits, sign, side and compass points, and never has sixty minutes or sixty seconds. That holds for `text_in` too, whose decimals are rounded to the nearest last place.
-- A figure that's printed to the nearest second or minute is the exact value rounded once, with a tie going to the even one whatever its sign or side. So it's never more than half a second or half a minute out. It has the right digits and words, and never has sixty minutes or sixty seconds. A bearing keeps its compass points, and a figure that rounds to zero has no minus sign, or has `R` if it's a deflection.
-- If a typed angle or bearing is accepted, each of its parts is the number that was typed with that mark or in that place. None is carried, dropped or rounded, and a bearing's quadrant is the one that was typed. `Due North` and the like give the point that they name. typed.stet says what that means.
-- If a typed deflection is accepted, its parts are the ones that were typed, in the same way. It's less than 180°, and turns to the side that its text ends with, unless it's zero.
-- If a typed tolerance is accepted, its first number has a mark, and it's exactly as large as the parts that were typed, each in the unit of its mark or its place.
-- If a decimal is accepted, it has nothing before it but blanks, and nothing after it but blanks and its own unit. It's less than a whole turn, and is read as the nearest tenth of a second, however many digits it has. A tie goes to the even tenth.
+### Arithmetic and arcs
+- Sums and differences are exact, apart from wrapping through north. In a working, each column balances and takes up the carry of the one before, and the columns give that same answer.
 - An azimuth that's turned into a `Bearing` and back is unchanged, and the bearing's angle is at most 90°. A bearing that's turned into an azimuth and back is unchanged too, except that a cardinal point may be written from its other side.
 - An overlap has every direction that's in both arcs and no other, and its two pieces share none. Each piece starts where one of the arcs starts, and ends where one ends.
-- A `Closing` has the loop's or the traverse's true measured total, required total and misclosure. Its corrections add up to exactly the opposite of that misclosure, differ by at most a tenth of a second, and never go the wrong way. The odd tenths go to the first corners.
-- `balance` moves each corner by its correction, so the adjusted corners add up exactly to the required total.
-- A loop is refused if and only if it has fewer than three corners, is outside the tolerance, or has a corner that its correction would take below 0° or up to 360°. The refusal gives the true misclosure, or the index of the first such corner, and changes no corner.
-- Carrying gives one working for each station, in order. It's the arriving line's back azimuth plus an angle to the right or minus one to the left, or the arriving azimuth plus or minus a deflection. Its answer arrives at the next station. A loop gives its first leg, its other legs and then the check, turned the way that its side and walk call for. It's refused if and only if it has fewer than three corners.
-- A traverse's required total reaches the closing direction. No other total that does is nearer to the measured one, or as near and smaller.
-- Balancing a traverse moves each angle or deflection by its correction. Carrying them then lands exactly on the closing direction, and a balanced loop's check is exactly its first leg. proved.stet makes those calls.
-- A traverse is refused if and only if it has no stations, is outside the tolerance, or has a station that its correction would take out of range. The refusal gives the true misclosure, or the index of the first such station, and changes nothing.
-- `tolerance_for` is rounded down exactly. It refuses only a count below one or a result of a whole turn or more, and always refuses those.
+
+### Printing
+- Every character of a printed working is what its two angles give on paper. on_paper.stet says what that is.
+- A printed `Angle`, `Sweep`, `Arc`, `Deflection` or `Bearing` has the right digits, words, sign, side and compass points. It never shows sixty minutes or sixty seconds, whether it's exact or rounded.
+- The same holds in every notation of `text_in`. Its decimals are rounded to the nearest last place.
+- A figure that's printed to the nearest second or minute is the exact value rounded once, so it's never more than half a second or half a minute out. A tie goes to the even one, whatever its sign or side.
+- A rounded bearing keeps its compass points. A figure that rounds to zero has no minus sign, and a deflection that does has `R`.
+
+### Reading
+These are about text that's accepted. Which texts are accepted is only tested.
+
+- Each part of an angle, a bearing or a deflection is the number that was typed with that mark or in that place. None is carried, dropped or rounded. typed.stet says what that means.
+- A bearing has the quadrant that was typed. `Due North` and the like give the point that they name.
+- A deflection is less than 180°. Unless it's zero, it turns to the side that its text ends with.
+- A tolerance's first number has a mark. The tolerance is exactly as large as the parts that were typed, each in the unit of its mark or its place.
+- Decimal degrees, gons and mils are less than a whole turn, and have nothing with them but blanks and their own unit. They're read to the nearest tenth of a second, however many digits they have. A tie goes to the even tenth, and one that rounds up to a whole turn is 0°.
+
+The first four rules are proved only for the numbers in the text and the marks straight after them. That a stray decimal point, comma, sign, mark or letter is refused is only tested. So the proofs alone would let `.5"` be read as 5", `"30` as 30°, or a text with no number as 0°.
+
+### Loops and traverses
+- A `Closing` has the true measured total, required total and misclosure. Its corrections add up to exactly the opposite of that misclosure, differ by at most a tenth of a second, and never go the wrong way. The odd tenths go to the first corners.
+- A traverse's required total is the one nearest its measured total that reaches the closing direction. Of two equally near, it's the smaller.
+- Balancing moves each corner, angle or deflection by its correction, so they add up exactly to the required total.
+- `balance` refuses a loop if and only if it has fewer than three corners, is outside the tolerance, or has a corner that its correction would take below 0° or up to 360°.
+- Balancing refuses a traverse if and only if it has no stations, is outside the tolerance, or has a station that its correction would take out of range.
+- A refusal changes no measurement. It gives the true misclosure, or the index of the first corner or station that would go out of range.
+- Carrying gives one working for each station, in order, and its answer is the direction that arrives at the next. For an angle, that's the arriving line's back azimuth plus one to the right or minus one to the left. For a deflection, it's the arriving azimuth plus a right one or minus a left one.
+- `carry_loop` gives the first leg, the other legs and then the check, turned the way that the loop's side and walk call for. It refuses a loop if and only if it has fewer than three corners.
+- Carrying a balanced traverse lands exactly on the closing direction, and a balanced loop's check is exactly its first leg. The claims are in proved.stet.
+- `tolerance_for` is rounded down exactly. It refuses if and only if the count is below one or the result would be a whole turn or more.
+
+### Memory and panics
 - Arithmetic, steps, arcs, reading, carrying and balancing allocate nothing. Printing does. The compiler checks this in the package's own native builds, and not in a program that imports it. To have it checked there, put `claim never allocates` on the function that calls the package.
 - No call panics if its arguments are in range, whatever text it's given.
 
 ## What's only tested, or checked as it runs
 
-- Which texts are accepted, and the reason that's given for refusing one. The proofs about reading would allow a reader that refused good text. In an angle, a bearing, a deflection or a tolerance, they'd also allow one that passed over a stray sign, letter or comma, or that took `m` or `s` for a mark anywhere. tests/typing.tests compares angles, bearings and tolerances with a model, and deflections with angles, on every way of joining up to three numbers from a list of marks and separators, and on generated entries with slips. tests/plats.tests and tests/tolerance.tests have examples, and tolerances of drawn sizes. For decimals, every whole number of each unit is read, and the refusals are checked by examples, including a point with no digits after it. tests/fractions.tests checks that a fraction is read at its true size or refused, whether it has a point or a comma, before or after its mark.
+- Which texts are accepted, and the reason that's given for refusing one. The proofs would allow a reader that refused good text, or that took `m` or `s` for a mark anywhere.
+  - tests/typing.tests compares angles, bearings and tolerances with a model, and deflections with angles. It tries every way of joining up to three numbers from a list of marks and separators, and generated entries with slips.
+  - tests/fractions.tests checks that a fraction is read at its true size or refused, whether it has a point or a comma, before or after its mark.
+  - tests/plats.tests and tests/tolerance.tests have examples, and tolerances of generated sizes.
+  - For decimals, every whole number of each unit is read. The refusals are checked by examples, including a point with no digits after it.
 - That what's printed exactly is accepted again, and gives the same direction. test/every_angle.stet prints all 12,960,000 angles, and reads each back from every notation. Of the rounded forms, generated bearings are read back. An angle that rounds up to 360°, or a deflection that rounds up to 180°, is refused if it's typed in.
 - How an `Overlap` is printed, and the messages of errors, apart from the one that gives a loop's misclosure. Each has an example.
 - The optimized vector loops. The proofs are about the source, so test/large_loop.sh balances loops of up to half a million corners in an optimized build.
