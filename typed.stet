@@ -79,6 +79,7 @@ spec fn part_typed(text: [u8], part: Column, next: Column) -> Int {
 }
 
 // Whether the parts are in order, none comes twice, and the only fraction is in tenths of a second.
+// The degrees have at most three digits, since a longer number may have minutes packed into it.
 spec fn is_unambiguous(text: [u8], next: Column) -> Bool {
   decreases text.size
 
@@ -92,6 +93,7 @@ spec fn is_unambiguous(text: [u8], next: Column) -> Bool {
   } else {
     unit_of(column) <= unit_of(next)
       and fraction.size == 0
+      and (column != :degrees or digits_in(number).size <= 3)
       and is_unambiguous(after_number(number), column_after(column))
   }
 }

@@ -104,6 +104,7 @@ fn model_reading(text: Str, is_tolerance: Bool = false) -> Reading {
   }
 
   if degrees >= 360 { return :refused(:whole_turn_or_more) }
+  if parts.starts_with("d") and numbers[0].size > 3 { return :refused(:not_an_angle) }
   if minutes >= 60 { return :refused(:sixty_minutes_or_more) }
   if seconds >= 60 { return :refused(:sixty_seconds_or_more) }
   if fraction[1..] != "0".repeat(fraction.size - 1) { return :refused(:finer_than_a_tenth) }
@@ -257,6 +258,7 @@ test "each part is read up to its limit, and refused from there on" {
       "{n}",
       "{n}'",
       "{n}\"",
+      "{n.zero_pad(3)}-1-2",
       "00{n}-1-2",
       "1-0{n}-2",
       "1-2-0{n}",
@@ -272,6 +274,7 @@ test "each part is read up to its limit, and refused from there on" {
 data Typed {
   is_left_out: Bool,
   value: u8,
+  is_padded: Bool,
   zeros: u8,
   joint: u8,
   is_spaced: Bool,
@@ -287,7 +290,7 @@ fn Typed.written(self, limit: Int, fraction: Str, spellings: [Str], letter: Str)
   ) + ["", " ", "-", ":"]
   joint = choices[@joint % choices.size]
   blank = if @is_spaced { " \u{a0}\t" } else { "" }
-  number = "{"0".repeat(@zeros % 24)}{@value % limit}{fraction}"
+  number = "{if @is_padded { "0".repeat(@zeros % 24) } else { "" }}{@value % limit}{fraction}"
   "{number}{blank}{if @is_upper { joint.upper_ascii() } else { joint }}{blank}"
 }
 
