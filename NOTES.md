@@ -39,6 +39,7 @@
 - A deflection is typed as any angle is, and then `R`, `L`, `Rt`, `Lt`, `Rt.`, `Lt.`, `right` or `left`, with or without blanks between. So `12° R.` and `12°, R` are refused. A text that doesn't end with a side is refused for that, whatever else is wrong with it.
 - Sixty minutes, sixty seconds and 360° are refused in an angle or a bearing, and not carried. So are seconds that are finer than a tenth.
 - In degrees, minutes and seconds, only the seconds may have a fraction, since 45.30 has two common meanings. In an angle, a bare number is degrees.
+- In degrees, minutes and seconds, a number of degrees with more than three digits is refused, with or without its mark. It's refused as not an angle if it's below 360, and otherwise as a whole turn or more. The tolerance `0030` is refused for having no mark, as `30` is.
 - A typed tolerance is read as an angle is, with two differences. Its first number must have a mark, as in `30"`. And a single number of seconds or of minutes may be sixty or more, and is carried, if it's less than a whole turn. `balance` itself takes any tolerance.
 - A tolerance's later numbers need no marks, and go by their place. So `1'30` is 1'30", and `0°30` is 30'.
 - A dash or a colon may follow a bare number, and a comma may come straight after a mark, if another number comes next. That number needs a blank before it or a mark after it, since `47°38',5` is 38.5' to those who write a decimal comma.

@@ -83,6 +83,8 @@ demo/main.stet is a longer example. Build and run it with `stet build demo/main.
 
 Angles, bearings, deflections and tolerances may be typed as plats and deeds write them: `N 47°-38'-52" E`, `N47d38m52sE`, `N. 47 deg. 38 min. 52 sec. E.` or `North 47 degrees, 38 minutes, and 52 seconds, East`. `Due North` and the other three are bearings too. NOTES.md has the exact rules.
 
+Packed digits aren't read. In degrees, minutes and seconds, the degrees may have at most three digits, so `0030` and `4530` are refused. But `030` and `130` are whole degrees, and not 0°30' and 1°30'.
+
 Rounding changes only the text, so rounded corners or corrections may not add up to their total. It never wraps: 359°59'59.7" prints as `360°00'00"`.
 
 ## How it works
@@ -108,7 +110,7 @@ On one x86-64 core, bench/main.stet measures about 2 ns for a sum (10 ns by coun
 ### Reading
 These are about text that's accepted. Which texts are accepted is only tested.
 
-- Each part of an angle, a bearing or a deflection is the number that was typed with that mark or in that place. None is carried, dropped or rounded. typed.stet says what that means.
+- Each part of an angle, a bearing or a deflection is the number that was typed with that mark or in that place. None is carried, dropped or rounded, and the degrees have at most three digits, as a tolerance's do. typed.stet says what that means.
 - A bearing has the quadrant that was typed. `Due North` and the like give the point that they name.
 - A deflection is less than 180°. Unless it's zero, it turns to the side that its text ends with.
 - A tolerance's first number has a mark. The tolerance is exactly as large as the parts that were typed, each in the unit of its mark or its place.
@@ -137,6 +139,7 @@ The first four rules are proved only for the numbers in the text and the marks s
 - Which texts are accepted, and the reason that's given for refusing one. The proofs would allow a reader that refused good text, or that took `m` or `s` for a mark anywhere.
   - tests/typing.tests compares angles, bearings and tolerances with a model, and deflections with angles. It tries every way of joining up to three numbers from a list of marks and separators, and generated entries with slips.
   - tests/fractions.tests checks that a fraction is read at its true size or refused, whether it has a point or a comma, before or after its mark.
+  - tests/packed.tests checks that angles whose digits are packed are refused.
   - tests/plats.tests and tests/tolerance.tests have examples, and tolerances of generated sizes.
   - For decimals, every whole number of each unit is read. The refusals are checked by examples, including a point with no digits after it.
 - That what's printed exactly is accepted again, and gives the same direction. test/every_angle.stet prints all 12,960,000 angles, and reads each back from every notation. Of the rounded forms, generated bearings are read back. An angle that rounds up to 360°, or a deflection that rounds up to 180°, is refused if it's typed in.

@@ -145,6 +145,9 @@ fn Scanner.angle(edit self) -> Angle fails ReadError {
     match column {
       :degrees => {
         degrees = number.whole_below(360) else fail ReadError.whole_turn_or_more
+
+        // 0030 is 0°30' to those who pack their digits.
+        if number.whole.size > 3 { fail ReadError.not_an_angle }
         next = :minutes
       }
       :minutes => {

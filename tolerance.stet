@@ -11,22 +11,19 @@ pub fn Angle.parse_tolerance(text: Str) -> Angle fails ReadError {
   var scanner = Scanner(text)
   number = scanner.numeral()
   mark = scanner.unit_mark(previous: none) else fail ReadError.tolerance_without_mark
-  if scanner.rest.any(byte => byte.is_digit()) { return Angle.parse(text) }
+  if mark.column == :degrees or scanner.rest.any(byte => byte.is_digit()) {
+    return Angle.parse(text)
+  }
 
   tolerance = number.carried(mark.column)
   scanner.finish()
   tolerance
 }
 
-// The angle that's this many of the column's units, which may be more than the column holds.
+// The angle that's this many minutes or seconds, which may be more than their column holds.
 fn Numeral.carried(self, column: Column) -> Angle fails ReadError {
   if column != :seconds and not @fraction.is_empty() { fail ReadError.not_an_angle }
-  unit = match column {
-    :degrees => tenths_per_degree
-    :minutes => tenths_per_minute
-    else => tenths_per_second
-  }
-
+  unit = if column == :minutes { tenths_per_minute } else { tenths_per_second }
   whole = @whole_below(tenths_per_turn / unit) else fail ReadError.whole_turn_or_more
   tenths = @exact_tenths() else fail ReadError.finer_than_a_tenth
   Angle.from_tenths(whole * unit + tenths)

@@ -32,19 +32,18 @@ test "other units may have more digits" {
 // This starts from the angle that's meant, so it shares no grammar with the readers. The shortest
 // packed form, such as 130 for 1°30', can't be told from whole degrees.
 test "no angle that's packed into four digits or more is read, by any reader" {
-  for degrees in 0..360 {
-    for minutes in 0..60 {
-      for seconds in ["", "00", "59"] {
-        for width in 1..=3 {
-          packed = "{degrees.zero_pad(width)}{minutes.zero_pad(2)}{seconds}"
-          if packed.size < 4 { continue }
-          for text in [packed, "{packed}°"] {
-            expect Angle.parse(text) fails _
-            expect Angle.parse_in(text, :south_azimuth) fails _
-            expect Angle.parse_tolerance(text) fails _
-            expect Bearing.parse("N {text} E") fails _
-            expect Deflection.parse("{text} R") fails _
-          }
+  degrees = each(0..360)
+  for minutes in 0..60 {
+    for seconds in ["", "00", "59"] {
+      for width in 1..=3 {
+        packed = "{degrees.zero_pad(width)}{minutes.zero_pad(2)}{seconds}"
+        if packed.size < 4 { continue }
+        for text in [packed, "{packed}°"] {
+          expect Angle.parse(text) fails _
+          expect Angle.parse_in(text, :south_azimuth) fails _
+          expect Angle.parse_tolerance(text) fails _
+          expect Bearing.parse("N {text} E") fails _
+          expect Deflection.parse("{text} R") fails _
         }
       }
     }
