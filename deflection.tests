@@ -31,6 +31,28 @@ test "a deflection's refusal names what's wrong" {
   ) fails :not_an_angle
 }
 
+test "a side that touches a word isn't a side" {
+  text = each(
+    "12 degr",
+    "12 degL",
+    "12 degrt",
+    "12 degreesR",
+    "12 deg 30 minr",
+    "12 deg 30 min 5 secleft",
+  )
+
+  expect Deflection.parse(text) fails :deflection_without_side
+}
+
+test "a side may touch a mark's period, a number, a symbol or a mark of one letter" {
+  text = each("12 deg R", "12 deg.R", "12°R", "12R", "12dR")
+  expect "{Deflection.parse(text)}" == `12°00'00.0" R`
+  expect "{Deflection.parse("12d30mL")}" == `12°30'00.0" L`
+}
+
+// A compass point may touch a word.
+expect "{Bearing.parse("N45degE")}" == `N 45°00'00.0" E`
+
 expect Angle.parse("12°30' R") fails :not_an_angle
 
 test "a printed deflection reads back the same" (deflection: Deflection) {
