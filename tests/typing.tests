@@ -131,7 +131,7 @@ fn expect_as_model(
     :nonsense => { expect Angle.parse(text) fails _ }
   }
 
-  expect_as_deflection(text, "L", :left)
+  for side in ["L", " L"] { expect_as_deflection(text, side, :left) }
   bearing = "{from}{text}{toward}"
   match model_reading(without_closing_comma(text)) {
     :angle(angle) if angle <= Angle(90) => {
@@ -146,8 +146,18 @@ fn expect_as_model(
   }
 }
 
-// Before a side, the text is read or refused just as it would be alone, if it's under 180°.
+const word_marks = [
+  "deg", "degree", "degrees", "min", "minute", "minutes", "sec", "second", "seconds",
+]
+
+// Before a side, the text is read or refused just as it would be alone, if it's under 180°. But a
+// side that touches a word doesn't count.
 fn expect_as_deflection(text: Str, side: Str, hand: Hand) {
+  if side[0].is_letter() and word_marks.any(word => text.lower_ascii().ends_with(word)) {
+    expect Deflection.parse("{text}{side}") fails :deflection_without_side
+    return
+  }
+
   angle = Angle.parse(text) catch reason {
     expect Deflection.parse("{text}{side}") fails reason
     return
@@ -366,7 +376,7 @@ test "every spelling of the compass points gives their quadrant" {
   }
 }
 
-test "every spelling of a side may follow every mark, and a deflection needs one" {
+test "every spelling of a side is tried after every mark, and a deflection needs one" {
   (hand, words) =
     each((Hand.right, ["R", "Rt", "Rt.", "Right"]), (Hand.left, ["L", "Lt", "Lt.", "Left"]))
   sides = words.flat_map(word => [word.lower_ascii(), word.upper_ascii(), " \u{a0}{word}\u{a0} "])
@@ -374,6 +384,20 @@ test "every spelling of a side may follow every mark, and a deflection needs one
     for joint in joints[..] + degree_marks + minute_marks + second_marks {
       expect Deflection.parse("{number}{joint}") fails :deflection_without_side
       for side in sides { expect_as_deflection("{number}{joint}", side, hand) }
+    }
+  }
+}
+
+// This needs no model. No side was typed, so any that's found is made up.
+test "an angle with no side is never a deflection, wherever it's cut short" {
+  for degree in degree_marks[..] + ["d"] {
+    for minute in minute_marks[..] + ["m"] {
+      for second in second_marks[..] + ["s"] {
+        text = "12 {degree} 30 {minute} 5 {second}"
+        for length in 0..=text.char_count() {
+          expect Deflection.parse(text.first_chars(length)) fails :deflection_without_side
+        }
+      }
     }
   }
 }
