@@ -36,7 +36,8 @@
 - Interior corners walked counterclockwise, and exterior ones walked clockwise, are angles to the right. The others are angles to the left.
 - A tolerance that grows is k times the square root of the number of stations, rounded down exactly to a tenth of a second. A count below one is refused, and so is a result of a whole turn or more.
 - A deflection is less than 180°, and prints as `12°30'00.0" R`. Zero is the same from either side. It prints with `R`, and its working is a sum.
-- A deflection is typed as any angle is, and then `R`, `L`, `Rt`, `Lt`, `Rt.`, `Lt.`, `right` or `left`, with or without blanks between. So `12° R.` and `12°, R` are refused. A text that doesn't end with a side is refused for that, whatever else is wrong with it.
+- A deflection is typed as any angle is, and then `R`, `L`, `Rt`, `Lt`, `Rt.`, `Lt.`, `right` or `left`, with only blanks between. So `12° R.` and `12°, R` are refused. A text that doesn't end with a side is refused for that, whatever else is wrong with it.
+- A side may touch a number, a symbol, a mark of one letter or a mark's own period, as in `12R`, `12°R`, `12dR` and `12 deg.R`. It may not touch a mark that's a word, so `12 degr` is refused for having no side. A compass point may, as in `N45degE`.
 - Sixty minutes, sixty seconds and 360° are refused in an angle or a bearing, and not carried. So are seconds that are finer than a tenth.
 - In degrees, minutes and seconds, only the seconds may have a fraction, since 45.30 has two common meanings. In an angle, a bare number is degrees.
 - In degrees, minutes and seconds, a number of degrees with more than three digits is refused, with or without its mark. It's refused as not an angle if it's below 360, and otherwise as a whole turn or more. The tolerance `0030` is refused for having no mark, as `30` is.

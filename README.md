@@ -85,6 +85,8 @@ Angles, bearings, deflections and tolerances may be typed as plats and deeds wri
 
 Packed digits aren't read. In degrees, minutes and seconds, the degrees may have at most three digits, so `0030` and `4530` are refused. But `030` and `130` are whole degrees, and not 0°30' and 1°30'.
 
+A deflection's side can't touch a mark that's a word. Type `12 deg R` or `12°R`, since `12 degr` is refused.
+
 Rounding changes only the text, so rounded corners or corrections may not add up to their total. It never wraps: 359°59'59.7" prints as `360°00'00"`.
 
 ## How it works
@@ -137,7 +139,7 @@ The first four rules are proved only for the numbers in the text and the marks s
 ## What's only tested, or checked as it runs
 
 - Which texts are accepted, and the reason that's given for refusing one. The proofs would allow a reader that refused good text, or that took `m` or `s` for a mark anywhere.
-  - tests/typing.tests compares angles, bearings and tolerances with a model, and deflections with angles. It tries every way of joining up to three numbers from a list of marks and separators, and generated entries with slips.
+  - tests/typing.tests compares angles, bearings and tolerances with a model, and deflections with angles. It tries every way of joining up to three numbers from a list of marks and separators, and generated entries with slips. It also checks that cutting an angle short never gives it a side.
   - tests/fractions.tests checks that a fraction is read at its true size or refused, whether it has a point or a comma, before or after its mark.
   - tests/packed.tests checks that angles whose digits are packed are refused.
   - tests/plats.tests and tests/tolerance.tests have examples, and tolerances of generated sizes.

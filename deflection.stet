@@ -83,10 +83,22 @@ fn Scanner.cut_side(edit self) -> Hand? {
 
   for (word, hand) in side_words {
     if @rest.last_items(word.size).equals_no_case_ascii(word) {
-      @rest = @rest[..@rest.size - word.size]
+      before = @rest[..@rest.size - word.size]
+
+      // The r of 12 degr may be "degrees" cut short.
+      if ends_in_word_mark(before) { return none }
+      @rest = before
       return hand
     }
   }
 
   none
+}
+
+// Whether the text ends in a mark such as deg, and not in a period, a symbol or a lone letter.
+fn ends_in_word_mark(text: [u8]) -> Bool {
+  last = text.last() else return false
+  last.is_letter() and unit_marks.any(((spelling, _)) => {
+    spelling.size > 1 and text.last_items(spelling.size).equals_no_case_ascii(spelling)
+  })
 }
