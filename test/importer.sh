@@ -1,0 +1,74 @@
+#!/bin/sh
+# Releases programs that say `must not panic`, in a separate project that adds the package as a
+# user's does. Such a release proves the package's guards again, with less of its claims and none of
+# proofs/, so the package's own proofs don't show that it will pass.
+set -e
+package=$PWD
+project=$(mktemp -d)
+trap 'rm -rf "$project"' EXIT
+cd "$project"
+stet new . tool empty >/dev/null
+stet add "$package" survey/bearings >/dev/null
+
+# Releases the program that's on standard input, or else prints it and why it was refused.
+release() {
+  cat >src/main.stet
+  stet release --no-tests >log 2>&1 || { cat src/main.stet log; exit 1; }
+}
+
+expect_output() {
+  out/main >printed
+  diff - printed
+}
+
+release <<'END'
+must not panic
+
+import survey/bearings { Angle, balance }
+
+fn main() {
+  var corners = [Angle(60), Angle(60), Angle(60, 0, 3)]
+  closing = balance(edit corners, :interior, Angle(0, 0, 10))
+  Console.print("{closing.misclosure()} {corners}")
+}
+END
+
+expect_output <<'END'
+0°00'03.0" [59°59'59.0", 59°59'59.0", 60°00'02.0"]
+END
+
+release <<'END'
+must not panic
+
+import survey/bearings {
+  Angle, Deflection, balance, balance_angles, balance_deflections, carry_loop, tolerance_for,
+}
+
+fn main() {
+  var corners = [Angle(60), Angle(60), Angle(60, 0, 3)]
+  _ = balance(edit corners, :interior, Angle.parse_tolerance(`10"`))
+  for leg in carry_loop(corners, :interior, :clockwise, Angle(0)) {
+    Console.print("{leg.direction()}")
+  }
+
+  var route = ["15-20-10 R", "29-54-15 L", "24-34-12 R"].map(entry => Deflection.parse(entry))
+  tolerance = tolerance_for(route.size, k: Angle.parse_tolerance(`10"`))
+  closing = balance_deflections(edit route, Angle(350), Angle(359, 59, 57), tolerance)
+  Console.print("{closing.misclosure()} {route}")
+
+  var angles = [Angle(90), Angle(270, 0, 4)]
+  _ = balance_angles(edit angles, :right, Angle(10), Angle(10), tolerance)
+  Console.print("{angles}")
+  Console.print("{Angle.parse_in("50", :gons)}")
+}
+END
+
+expect_output <<'END'
+0°00'00.0"
+120°00'01.0"
+239°59'59.0"
+0°00'00.0"
+0°00'10.0" [15°20'06.6" R, 29°54'18.3" L, 24°34'08.7" R]
+[89°59'58.0", 270°00'02.0"]
+45°00'00.0"
+END
