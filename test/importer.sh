@@ -13,13 +13,56 @@ stet add "$package" survey/bearings >/dev/null
 # Releases the program that's on standard input, or else prints it and why it was refused.
 release() {
   cat >src/main.stet
-  stet release --no-tests >log 2>&1 || { cat src/main.stet log; exit 1; }
+  stet release --no-tests >log 2>&1 || { cat src/main.stet; grep -v unread log; exit 1; }
 }
 
 expect_output() {
   out/main >printed
   diff - printed
 }
+
+# A program that makes these calls, and prints any failure.
+program_with() {
+  cat <<END
+must not panic
+
+import survey/bearings {
+  Angle, Arc, Bearing, Closing, Column, Deflection, Hand, Notation, Precision, Quadrant, Side,
+  Sweep, Walk, balance, balance_angles, balance_deflections, carry_angles, carry_deflections,
+  carry_loop, max_angles, tolerance_for,
+}
+
+fn call(
+  a: Angle, b: Angle, n: Int, text: Str, edit angles: [Angle], edit turns: [Deflection],
+  column: Column, hand: Hand, notation: Notation, precision: Precision, quadrant: Quadrant,
+  side: Side, walk: Walk,
+) {
+  require angles.size <= max_angles, turns.size <= max_angles
+
+$(printf '%s\n' "$1" | sed 's/^/  /')
+}
+
+fn main() {
+  var angles = List<Angle>(), turns = List<Deflection>()
+  call(
+    Angle(1), Angle(2), 3, "4", edit angles, edit turns,
+    :tenths, :left, :gons, :second, :north_east, :interior, :clockwise,
+  )
+}
+END
+}
+
+grep -v -e '^//' -e '^$' "$package/tests/public_calls.txt" >calls
+
+# A new public function has to be added to the list. `T.new` is called as `T`.
+for name in $(sed -nE 's/\.new\(/(/; s/^pub (simd |inline )?fn (\w+\.)?(\w+).*/\3/p' \
+    $(grep -l '^part of bearings' "$package"/*.stet)); do
+  grep -qw "$name" calls || { echo "tests/public_calls.txt doesn't call $name"; exit 1; }
+done
+
+# What a release can prove of one call depends on which others it makes, so they're tried both ways.
+while read -r call; do program_with "$call" | release; done <calls
+program_with "$(cat calls)" | release
 
 release <<'END'
 must not panic
