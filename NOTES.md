@@ -18,6 +18,7 @@
 12. Carrying and balancing allocate nothing, and take time in proportion to the number of stations.
 13. A rounded figure is never more than half a second, or half a minute, from the exact one.
 14. Unless I ask for rounding, everything prints exactly, as it did before. Rounded printing changes none of my angles.
+15. My program that says `must not panic` is released, whichever public calls it makes, if their arguments are in range.
 
 ## Other rules that a user would notice
 - A loop's corners are all interior or all exterior. A loop of deflections is balanced as a traverse that closes on its own starting direction.

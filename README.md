@@ -89,6 +89,8 @@ A deflection's side can't touch a mark that's a word. Type `12 deg R` or `12°R`
 
 Rounding changes only the text, so rounded corners or corrections may not add up to their total. It never wraps: 359°59'59.7" prints as `360°00'00"`.
 
+A program that says `must not panic` may make any of these calls. Its release has to see that their arguments are in range. So make an angle from a user's numbers with `Angle.of`. And if a list's size isn't known, refuse one of more than `max_angles` (2^39) before you total, check or balance it.
+
 ## How it works
 
 An angle is one 32-bit `word`, and an arc is two. Each field holds its value plus a bias, so that it overflows exactly when its column would carry: 59 seconds is stored as 63, in six bits. One addition then makes all four carries, and a mask gives the bias back to the fields that carried. angle.stet has the layout.
@@ -148,4 +150,5 @@ The first four rules are proved only for the numbers in the text and the marks s
 - How an `Overlap` is printed, and the messages of errors, apart from the one that gives a loop's misclosure. Each has an example.
 - The optimized vector loops. The proofs are about the source, so test/large_loop.sh balances loops of up to half a million corners in an optimized build.
 - That carrying and balancing take time in proportion to the number of stations. Balancing makes three passes over them, and carrying makes one. test/large_traverse.sh balances and carries a million of each kind, which has to take less than 20 seconds.
+- That a program which says `must not panic` is released. test/importer.sh adds the package to a separate project, and releases each public call, alone and with all the others.
 - An argument that's out of range panics: a part given to `Angle(…)`, a count given to `Angle.from_tenths`, an index given to `correction`, or a list of more than 2^39 angles.

@@ -21,9 +21,9 @@ pub fn balance(edit corners: [Angle], side: Side, tolerance: Angle) -> Closing f
   }
 
   // What's reported is what was done.
+  claim if succeeds { result.corner_count == corners.size }
   claim if succeeds {
-    result.corner_count == corners.size
-      and result.measured.in_tenths == tenths_in(measured)
+    result.measured.in_tenths == tenths_in(measured)
       and result.required.in_tenths == required_tenths(corners.size, side)
       and result.misclosure().in_tenths == error
       and every i in 0..corners.size {
@@ -51,9 +51,9 @@ pub fn balance(edit corners: [Angle], side: Side, tolerance: Angle) -> Closing f
     misclosure.in_tenths == error and error.abs() > tolerance.in_tenths()
   }
 
+  claim if fails :corner_out_of_range(at) { at < corners.size }
   claim if fails :corner_out_of_range(at) {
-    at < corners.size
-      and not can_take_share(measured, error, at)
+    not can_take_share(measured, error, at)
       and every i in 0..at { can_take_share(measured, error, i) }
   }
 
@@ -124,9 +124,9 @@ inline fn Shares.first_to_wrap(self, corners: [Angle]) -> Size? {
 fn first_to_wrap(corners: [Angle], correction: Sweep) -> Size? {
   require -tenths_per_turn < correction.in_tenths < tenths_per_turn
   claim (result is none) == every corner in corners { stays_in_range(corner, correction) }
+  claim if result is some(at) { at < corners.size }
   claim if result is some(at) {
-    at < corners.size
-      and not stays_in_range(corners[at], correction)
+    not stays_in_range(corners[at], correction)
       and every i in 0..at { stays_in_range(corners[i], correction) }
   }
 

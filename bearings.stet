@@ -20,4 +20,6 @@ part carry
 part traverse
 part rounded
 
+// An importer that says this too proves the guards again, and can only use the short claims. So a
+// size or an index that a guard needs has a claim of its own. test/importer.sh checks each call.
 must not panic

@@ -25,6 +25,14 @@ pub spec fn direction_after(start: Angle, station_count: Int, total: Int, hand: 
   (start.in_tenths() + station_count * 6_480_000 + turned).floor_mod(12_960_000)
 }
 
+// One more angle leads to the same direction, whether it's turned from the latest or the start.
+proof fn one_more_station(start: Angle, count: Int, total: Int, latest: Angle, hand: Hand) {
+  require latest.in_tenths() == direction_after(start, count, total, hand)
+  claim every turn: Int {
+    direction_after(latest, 1, turn, hand) == direction_after(start, count + 1, total + turn, hand)
+  }
+}
+
 // Gives a working for each station in turn, whose answer is the direction that leaves it. The start
 // is the direction of the line that arrives at the first station.
 pub fn carry_angles(angles: [Angle], hand: Hand, start: Angle) -> AngleLegs {
@@ -173,6 +181,12 @@ pub LoopLegs is Iterator {
     }
 
     prove tenths_in(@corners) == @corners[0].in_tenths() + tenths_in(@corners[1..])
+
+    // An importer's release may prove the type's claims again, and gives up sooner without this.
+    proof if @done > 0 {
+      one_more_station(@first_leg, @done - 1, tenths_in(@corners[1..@done]), @direction, @hand)
+    }
+
     @direction = leg.direction()
     @done += 1
     leg

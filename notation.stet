@@ -134,7 +134,7 @@ fn parse_decimal(text: Str, unit: Unit) -> Angle fails ReadError {
   count = rounded_product(whole, number.fraction, unit_tenths)
 
   // A direction just short of a whole turn rounds to north.
-  Angle.from_tenths(count % tenths_per_turn)
+  Angle.from_tenths(count.floor_mod(tenths_per_turn))
 }
 
 // Multiplies a decimal by a factor, and rounds half to even. This is long multiplication from the
@@ -157,7 +157,9 @@ fn rounded_product(whole: Int, fraction: [u8], factor: Int) -> Int {
 
     proof first_digit_leads(fraction[at..])
     has_more = has_more or first_place != 0
-    product = Int(byte - '0') * factor + carry
+
+    // As a u8, the subtraction would have a guard that an importer's release can't prove.
+    product = (Int(byte) - '0') * factor + carry
     (carry, first_place) = (product / 10, product % 10)
     spec left += first_place * scale
     spec scale *= 10

@@ -45,6 +45,7 @@ pub fn balance_angles(
   }
 
   // What's reported is what was done.
+  claim if succeeds { result.corner_count == angles.size }
   claim if succeeds {
     result == Closing.of_angles(measured, hand, start, end)
       and result.required.in_tenths == tenths_in(angles)
@@ -55,9 +56,9 @@ pub fn balance_angles(
   claim (fails :no_stations) == (angles.size == 0)
   claim (fails :outside_tolerance(_)) == (angles.size > 0 and error.abs() > tolerance.in_tenths())
   claim if fails :outside_tolerance(misclosure) { misclosure.in_tenths == error }
+  claim if fails :station_out_of_range(at) { at < angles.size }
   claim if fails :station_out_of_range(at) {
-    at < angles.size
-      and not can_take_share(measured, error, at)
+    not can_take_share(measured, error, at)
       and every i in 0..at { can_take_share(measured, error, i) }
   }
 
@@ -99,6 +100,7 @@ pub fn balance_deflections(
   }
 
   // What's reported is what was done.
+  claim if succeeds { result.corner_count == deflections.size }
   claim if succeeds {
     result == Closing.of_deflections(measured, start, end)
       and result.required.in_tenths == tenths_deflected(deflections)
@@ -108,12 +110,12 @@ pub fn balance_deflections(
   }
 
   // A bad traverse is refused, and each refusal's reason and figure are true.
-  claim (fails :no_stations) == (count == 0)
+  claim (fails :no_stations) == (deflections.size == 0)
   claim (fails :outside_tolerance(_)) == (count > 0 and error.abs() > tolerance.in_tenths())
   claim if fails :outside_tolerance(misclosure) { misclosure.in_tenths == error }
+  claim if fails :station_out_of_range(at) { at < deflections.size }
   claim if fails :station_out_of_range(at) {
-    at < count
-      and not can_swing_by_share(measured, error, at)
+    not can_swing_by_share(measured, error, at)
       and every i in 0..at { can_swing_by_share(measured, error, i) }
   }
 
@@ -144,10 +146,8 @@ spec fn stays_a_deflection(deflection: Deflection, correction: Sweep) -> Bool {
 fn Shares.first_to_reverse(self, deflections: [Deflection]) -> Size? {
   proved require @larger.in_tenths.abs() < tenths_per_turn
     and @smaller.in_tenths.abs() < tenths_per_turn
-  claim if result is some(at) {
-    at < deflections.size and not stays_a_deflection(deflections[at], @of(at))
-  }
-
+  claim if result is some(at) { at < deflections.size }
+  claim if result is some(at) { not stays_a_deflection(deflections[at], @of(at)) }
   claim every i in 0..(result else deflections.size) { stays_a_deflection(deflections[i], @of(i)) }
 
   for at, deflection in deflections {
@@ -159,7 +159,12 @@ fn Shares.first_to_reverse(self, deflections: [Deflection]) -> Size? {
 
 fn Shares.correct_deflections(self, edit deflections: [Deflection]) {
   proved require @larger_count <= deflections.size
-  proved require every i in 0..deflections.size { stays_a_deflection(deflections[i], @of(i)) }
+
+  // An importer's release couldn't prove the guards with this as a `proved require`.
+  require every i in 0..deflections.size {
+    -tenths_per_half_turn < deflections[i].in_tenths + @of(i).in_tenths < tenths_per_half_turn
+  }
+
   spec before = old deflections
 
   claim every i in 0..deflections.size { swung(before, deflections, i) == @of(i).in_tenths }
@@ -250,9 +255,9 @@ pub fn Closing.of_deflections(deflections: [Deflection], start: Angle, end: Angl
     fails TraverseError {
   require deflections.size <= max_angles
   claim if deflections.size == 0 { fails :no_stations } else { succeeds }
+  claim if succeeds { result.corner_count == deflections.size }
   claim if succeeds {
-    result.corner_count == deflections.size
-      and result.measured.in_tenths == tenths_deflected(deflections)
+    result.measured.in_tenths == tenths_deflected(deflections)
       and result.misclosure().in_tenths == error_in_deflections(deflections, start, end)
       and direction_deflected(start, result.required.in_tenths) == end.in_tenths()
   }

@@ -41,6 +41,11 @@ c4 = balance(edit angles, side, a); for i in 0..angles.size { _ = c4.correction(
 c5 = balance_angles(edit angles, hand, a, b, a); for i in 0..angles.size { _ = c5.correction(i) }
 c6 = balance_deflections(edit turns, a, b, a); for i in 0..turns.size { _ = c6.correction(i) }
 
+// A refusal's index is in range for the list.
+_ = balance(edit angles, side, a) catch :corner_out_of_range(i) { _ = angles[i] }
+_ = balance_angles(edit angles, hand, a, b, a) catch :station_out_of_range(i) { _ = angles[i] }
+_ = balance_deflections(edit turns, a, b, a) catch :station_out_of_range(i) { _ = turns[i] }
+
 // Carrying
 Console.print("{a.turned(b, hand)} {a.deflected(Deflection.parse(text))}")
 for working in carry_angles(angles, hand, a) { Console.print("{working}") }
