@@ -17,6 +17,11 @@ pub fn Angle.text_to_nearest(self, precision: Precision) -> Text {
   Rounded(@in_tenths(), precision).marks()
 }
 
+// Prints this direction as an azimuth from north. For one from south, call it on `reversed()`.
+pub fn Angle.azimuth_text_to_nearest(self, precision: Precision) -> Text {
+  @text_to_nearest(precision)
+}
+
 // Prints as 540°00'11" or -19°21'. One that rounds to zero has no sign.
 pub fn Sweep.text_to_nearest(self, precision: Precision) -> Text {
   claim result.bytes == in_whole_marks(rounded_to(@in_tenths, precision), precision)

@@ -41,6 +41,32 @@ test "rounding up carries, and doesn't wrap" {
   expect angle.text_to_nearest(:minute) == to_minute
 }
 
+test "an azimuth that rounds up to a whole turn is 0°, and can be typed back in" {
+  (azimuth, precision, text) = each(
+    (Angle(359, 59, 59, 7), Precision.second, `0°00'00"`),
+    (Angle(359, 59, 59, 5), Precision.second, `0°00'00"`),
+    (Angle(359, 59, 59, 4), Precision.second, `359°59'59"`),
+    (Angle(359, 59, 57), Precision.minute, "0°00'"),
+    (Angle(359, 59, 30), Precision.minute, "0°00'"),
+    (Angle(359, 59, 29, 9), Precision.minute, "359°59'"),
+  )
+
+  expect azimuth.azimuth_text_to_nearest(precision) == text
+  expect Angle.parse_in(text, :azimuth) succeeds
+}
+
+test "an azimuth from south wraps at south" {
+  direction = Angle(179, 59, 59, 7)
+  expect direction.azimuth_text_to_nearest(:second) == `180°00'00"`
+  expect direction.reversed().azimuth_text_to_nearest(:second) == `0°00'00"`
+}
+
+test "a total or a bearing just short of a whole turn doesn't wrap" {
+  angle = Angle(359, 59, 59, 7)
+  expect Sweep.total([angle]).text_to_nearest(:second) == `360°00'00"`
+  expect angle.bearing().text_to_nearest(:second) == `N 0°00'00" W`
+}
+
 test "a rounded total or correction has a sign, unless it rounds to zero" {
   (in_tenths, to_second, to_minute) = each(
     (540 * 36_000 + 112, `540°00'11"`, "540°00'"),

@@ -19,6 +19,7 @@ Console.print("{Deflection.parse(text)}")
 // Printing
 Console.print(a.text_in(notation))
 Console.print(a.text_to_nearest(precision))
+Console.print(a.azimuth_text_to_nearest(precision))
 Console.print(Sweep { in_tenths: n }.text_to_nearest(precision))
 Console.print(a.bearing().text_to_nearest(precision))
 Console.print(a.bearing().in_words_to_nearest(precision))
