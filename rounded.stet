@@ -19,6 +19,9 @@ pub fn Angle.text_to_nearest(self, precision: Precision) -> Text {
 
 // Prints this direction as an azimuth from north. For one from south, call it on `reversed()`.
 pub fn Angle.azimuth_text_to_nearest(self, precision: Precision) -> Text {
+  claim result.bytes == in_whole_marks(azimuth_rounded_to(self, precision), precision)
+  claim has_no_sixty(result.bytes, precision)
+
   @text_to_nearest(precision)
 }
 
@@ -127,6 +130,21 @@ pub proof fn rounding_stays_close(count: Int) {
   claim (to_second - count).abs() <= 5 and to_second % 10 == 0
   claim (to_minute - count).abs() <= 300 and to_minute % 600 == 0
   claim rounded_to(-count, :second) == -to_second and rounded_to(-count, :minute) == -to_minute
+}
+
+pub spec fn azimuth_rounded_to(azimuth: Angle, precision: Precision) -> Int {
+  rounded_to(azimuth.in_tenths(), precision) % 12_960_000
+}
+
+// A rounded azimuth is less than a whole turn, and is at most half a second or half a minute out
+// around the circle. Printing it drops nothing more.
+pub proof fn azimuth_stays_close(azimuth: Angle) {
+  spec to_second = azimuth_rounded_to(azimuth, :second)
+  spec to_minute = azimuth_rounded_to(azimuth, :minute)
+
+  claim 0 <= to_second < 12_960_000 and 0 <= to_minute < 12_960_000
+  claim short_way_around(to_second - azimuth.in_tenths()).abs() <= 5 and to_second % 10 == 0
+  claim short_way_around(to_minute - azimuth.in_tenths()).abs() <= 300 and to_minute % 600 == 0
 }
 
 // How a count of tenths is written, once it's a whole number of seconds or minutes.

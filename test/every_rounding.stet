@@ -1,5 +1,6 @@
 // Prints each of the 12,960,000 angles to the nearest second and minute, and compares it with a
-// figure that's rounded as it would be by hand, by looking at the parts that are left off.
+// figure that's rounded as it would be by hand, by looking at the parts that are left off. It
+// also prints each as an azimuth, and types that back in.
 
 import bearings { Angle, Precision }
 import parallel
@@ -30,6 +31,11 @@ fn check_degree(degrees: Int) -> Text? {
     for precision in Precision.all {
       text = angle.text_to_nearest(precision)
       if text != by_hand(angle, precision) { return "{angle} was printed as {text}" }
+
+      azimuth = angle.azimuth_text_to_nearest(precision)
+      read_back = Angle.parse_in(azimuth, :azimuth) catch e { return "{azimuth} was refused: {e}" }
+      gap = min(read_back.minus(angle).in_tenths(), angle.minus(read_back).in_tenths())
+      if gap > if precision == :second { 5 } else { 300 } { return "{angle} became {azimuth}" }
     }
   }
 
