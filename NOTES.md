@@ -1,7 +1,7 @@
 # Notes
 
 ## Open questions about the spec
-- **Should an azimuth that rounds up to a whole turn print as 0°?** 359°59'59.7" prints as `360°00'00"`. An `Angle` may be a corner as well as a direction, and for a corner `0°00'00"` would be far more than half a second out, which rule 13 forbids. But a plat would write that azimuth as 0°, and 360° is refused if it's typed back in.
+None.
 
 ## Rules that must always hold
 1. My sums and differences agree with the hand calculation to the last tenth of a second, and the carries that I'm shown are the ones I'd make on paper.
@@ -16,7 +16,7 @@
 10. Carrying my adjusted angles lands exactly on the closing direction, or, around a loop, back on its first leg.
 11. A traverse's corrections differ by at most a tenth of a second. One outside my tolerance is refused, and any refusal leaves my measurements as they were.
 12. Carrying and balancing allocate nothing, and take time in proportion to the number of stations.
-13. A rounded figure is never more than half a second, or half a minute, from the exact one.
+13. A rounded figure is never more than half a second, or half a minute, from the exact one. A rounded azimuth is measured around the circle, and can always be typed back in.
 14. Unless I ask for rounding, everything prints exactly, as it did before. Rounded printing changes none of my angles.
 15. My program that says `must not panic` is released, whichever public calls it makes, if their arguments are in range.
 
@@ -56,10 +56,10 @@
 - A period straight after a compass initial belongs to it, so `N.5E` is N 5° E.
 - There are seven notations: azimuths from north and from south, quadrant bearings in marks and in words, decimal degrees, gons and mils.
 - A decimal has nothing before it, and may be followed only by its own unit.
-- An angle, a bearing, a deflection, a total, a misclosure or a correction may be printed to the nearest second, as `47°38'53"`, or minute, as `47°39'`. In words, the same parts are left off, and one of any unit is singular.
+- An angle, an azimuth, a bearing, a deflection, a total, a misclosure or a correction may be printed to the nearest second, as `47°38'53"`, or minute, as `47°39'`. In words, the same parts are left off, and one of any unit is singular.
 - Such a figure is rounded once, from the exact value. A tie goes to the even second or minute, whatever the sign or side.
 - A rounded bearing keeps its two compass points. A figure that rounds to zero has no minus sign, and a deflection that does prints with `R`.
-- Rounding carries, and never wraps. So an angle may print as `360°00'00"`, and a deflection as `180°00'00" L`, though neither can be typed.
+- Rounding carries, and only an azimuth wraps: from north or from south, one that rounds up to a whole turn prints as 0°. So a corner or a total may print as `360°00'00"`, and a deflection as `180°00'00" L`, though neither can be typed.
 - Decimal degrees and gons are printed to five places, and mils to four.
 - Decimal degrees, gons and mils (6400 to the turn) are rounded to the nearest tenth of a second, with a tie going to the even tenth. One that rounds up to a whole turn is north.
 - The cardinal points are printed as N 0° E, N 90° E, S 0° E and N 90° W, and are read from either side. `==` compares bearings as they're written, so N 90° E and S 90° E differ. Their azimuths are equal.

@@ -53,6 +53,9 @@ fn main() {
   for working in carry_deflections(route, start) {
     Console.print("{working.answer}")  // 5°20'06.6", 335°25'48.3" and 359°59'57.0"
   }
+
+  Console.print(end.azimuth_text_to_nearest(:minute))  // 0°00'
+  Console.print(end.reversed().azimuth_text_to_nearest(:minute))  // 180°00', from south
 }
 ```
 
@@ -68,7 +71,8 @@ demo/main.stet is a longer example. Build and run it with `stet build demo/main.
 | Show the carries or borrows | `a.show_plus(b)` or `a.show_minus(b)`. Print it, or lay out each `step(column)` yourself. |
 | Use quadrant bearings | `a.bearing()`, `Bearing.of(quadrant, angle)`, `Bearing.parse(text)`, and a bearing's `azimuth()` and `in_words()` |
 | Convert notations | `a.text_in(notation)` and `Angle.parse_in(text, notation)`, with `:azimuth`, `:south_azimuth`, `:quadrant`, `:words`, `:decimal_degrees`, `:gons` or `:mils` |
-| Print as a plat does | `x.text_to_nearest(precision)` on an `Angle`, `Bearing`, `Deflection` or `Sweep`, and a bearing's `in_words_to_nearest(precision)`. The precision is `:second` or `:minute`. Totals, misclosures and corrections are `Sweep`s. For an azimuth from south, print `a.reversed()`. |
+| Print as a plat does | `x.text_to_nearest(precision)` on an `Angle`, `Bearing`, `Deflection` or `Sweep`, and a bearing's `in_words_to_nearest(precision)`. The precision is `:second` or `:minute`. Totals, misclosures and corrections are `Sweep`s. |
+| Print an azimuth as a plat does | `a.azimuth_text_to_nearest(precision)` from north, or `a.reversed().azimuth_text_to_nearest(precision)` from south |
 | Use arcs | `Arc(from, to)` runs clockwise and includes both ends. It has `width()`, `contains(a)` and `intersect(other)`, which gives `:apart`, `:one(arc)` or `:two(first, second)`. |
 | Check a loop | `Closing.of(corners, side)` has `measured`, `required`, `misclosure()` and `correction(index)`. The side is `:interior` or `:exterior`. |
 | Read a tolerance | `Angle.parse_tolerance(text)` refuses `30`, which `Angle.parse` would take for 30°. It also reads `90"` and `75'`. |
@@ -87,7 +91,7 @@ Packed digits aren't read. In degrees, minutes and seconds, the degrees may have
 
 A deflection's side can't touch a mark that's a word. Type `12 deg R` or `12°R`, since `12 degr` is refused.
 
-Rounding changes only the text, so rounded corners or corrections may not add up to their total. It never wraps: 359°59'59.7" prints as `360°00'00"`.
+Rounding changes only the text, so rounded corners or corrections may not add up to their total. Print a direction with `azimuth_text_to_nearest`, which gives `0°00'00"` for 359°59'59.7". `text_to_nearest` is for a corner or a total, and gives `360°00'00"`.
 
 A program that says `must not panic` may make any of these calls. Its release has to see that their arguments are in range. So make an angle from a user's numbers with `Angle.of`. And if a list's size isn't known, refuse one of more than `max_angles` (2^39) before you total, check or balance it.
 
@@ -109,6 +113,7 @@ On one x86-64 core, bench/main.stet measures about 2 ns for a sum (10 ns by coun
 - A printed `Angle`, `Sweep`, `Arc`, `Deflection` or `Bearing` has the right digits, words, sign, side and compass points. It never shows sixty minutes or sixty seconds, whether it's exact or rounded.
 - The same holds in every notation of `text_in`. Its decimals are rounded to the nearest last place.
 - A figure that's printed to the nearest second or minute is the exact value rounded once, so it's never more than half a second or half a minute out. A tie goes to the even one, whatever its sign or side.
+- A rounded azimuth is less than 360°, since one that rounds up to a whole turn prints as 0°. It's as close as any other figure, measured around the circle.
 - A rounded bearing keeps its compass points. A figure that rounds to zero has no minus sign, and a deflection that does has `R`.
 
 ### Reading
@@ -146,7 +151,7 @@ The first four rules are proved only for the numbers in the text and the marks s
   - tests/packed.tests checks that angles whose digits are packed are refused.
   - tests/plats.tests and tests/tolerance.tests have examples, and tolerances of generated sizes.
   - For decimals, every whole number of each unit is read. The refusals are checked by examples, including a point with no digits after it.
-- That what's printed exactly is accepted again, and gives the same direction. test/every_angle.stet prints all 12,960,000 angles, and reads each back from every notation. Of the rounded forms, generated bearings are read back. An angle that rounds up to 360°, or a deflection that rounds up to 180°, is refused if it's typed in.
+- That what's printed exactly is accepted again, and gives the same direction. test/every_angle.stet prints all 12,960,000 angles, and reads each back from every notation. Of the rounded forms, test/every_rounding.stet reads back every azimuth, and generated bearings are read back too. A corner that rounds up to 360°, or a deflection that rounds up to 180°, is refused if it's typed in.
 - How an `Overlap` is printed, and the messages of errors, apart from the one that gives a loop's misclosure. Each has an example.
 - The optimized vector loops. The proofs are about the source, so test/large_loop.sh balances loops of up to half a million corners in an optimized build.
 - That carrying and balancing take time in proportion to the number of stations. Balancing makes three passes over them, and carrying makes one. test/large_traverse.sh balances and carries a million of each kind, which has to take less than 20 seconds.

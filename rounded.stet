@@ -9,7 +9,7 @@ pub table Precision | tenths: Int {
 }
 
 // Prints as 47°38'53" or 47°39'. It doesn't wrap, since this may be a corner and not a direction,
-// so an angle just short of a whole turn prints as 360°00'00".
+// so an angle just short of a whole turn prints as 360°00'00". See azimuth_text_to_nearest.
 pub fn Angle.text_to_nearest(self, precision: Precision) -> Text {
   claim result.bytes == in_whole_marks(rounded_to(@in_tenths(), precision), precision)
   claim has_no_sixty(result.bytes, precision)
@@ -17,12 +17,15 @@ pub fn Angle.text_to_nearest(self, precision: Precision) -> Text {
   Rounded(@in_tenths(), precision).marks()
 }
 
-// Prints this direction as an azimuth from north. For one from south, call it on `reversed()`.
+// Prints this direction as an azimuth from north, so one that rounds up to a whole turn is 0°. For
+// an azimuth from south, call it on `reversed()`.
 pub fn Angle.azimuth_text_to_nearest(self, precision: Precision) -> Text {
   claim result.bytes == in_whole_marks(azimuth_rounded_to(self, precision), precision)
   claim has_no_sixty(result.bytes, precision)
 
-  @text_to_nearest(precision)
+  var rounded = Rounded(@in_tenths(), precision)
+  rounded.degrees %= 360
+  rounded.marks()
 }
 
 // Prints as 540°00'11" or -19°21'. One that rounds to zero has no sign.
