@@ -70,3 +70,26 @@ test "a cardinal point needs both of its words, and nothing else" {
   expect Bearing.parse(text) fails :not_a_bearing
   expect Bearing.parse("North") fails :not_an_angle
 }
+
+test "a bearing may end a deed's sentence" {
+  (text, azimuth) = each(
+    ("North 45 degrees West.", Angle(315)),
+    ("N 45° West.", Angle(315)),
+    ("South 12 degrees 30 minutes, East.", Angle(167, 30)),
+    ("Due South.", Angle(180)),
+  )
+
+  expect Angle.parse_in(text, each(Notation.quadrant, :words)) == azimuth
+}
+
+test "only one period may follow a compass word, straight after the last one" {
+  notation = each(Notation.quadrant, :words)
+  for ending in ["..", " .", ".5", ","] {
+    for bearing in ["North 45 degrees West", "Due North"] {
+      expect Angle.parse_in("{bearing}{ending}", notation) fails :not_a_bearing
+    }
+  }
+
+  expect Angle.parse_in("N 45° W..", notation) fails :not_a_bearing
+  expect Angle.parse_in(each("North. 45° W", "North."), notation) fails :not_an_angle
+}
