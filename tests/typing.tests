@@ -359,6 +359,24 @@ test "a good angle that lacks a compass point is refused for that" (
   }
 }
 
+fn outcome_of(bearing: Str) -> Reading {
+  :angle(Bearing.parse(bearing).azimuth()) catch reason { :refused(reason) }
+}
+
+// This needs no model, and covers the reason for a refusal too.
+test "a period that ends the sentence makes no difference to a bearing" (
+  parts: [Typed; 3],
+  decimals: u8?,
+) {
+  text = entry(parts, decimals)
+  for bearing in ["Due North", "due east", "DUE SOUTH", "Due West"]
+      + joints.flat_map(joint => ["N {text}{joint}East", "South {text}{joint} WEST"]) {
+    for ending in [".", ". \u{a0}"] {
+      expect outcome_of("{bearing}{ending}") == outcome_of(bearing)
+    }
+  }
+}
+
 test "every spelling of the compass points gives their quadrant" {
   (from, toward, quadrant) = each(
     ("North", "East", Quadrant.north_east),
@@ -368,7 +386,7 @@ test "every spelling of the compass points gives their quadrant" {
   )
 
   for first in spellings(from) {
-    for last in spellings(toward) {
+    for last in spellings(toward) + ["{toward}."] {
       for text in ["46", "46-34-47.8", "46 degree", "34 minute", "47.8 second", "90°", `90°0.1"`] {
         expect_as_model(text, first, last, quadrant)
       }
