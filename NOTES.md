@@ -54,6 +54,7 @@ None.
 - In a bearing, a comma may come straight after the last mark, before east or west. `N 45, E` is refused.
 - `Due North`, `Due East`, `Due South` and `Due West` are N 0° E, N 90° E, S 0° E and N 90° W. They're two whole words, so `Due N` and `DueNorth` are refused. So is `North` alone, which may be an unfinished entry.
 - A period straight after a compass initial belongs to it, so `N.5E` is N 5° E.
+- One period may come straight after a bearing's last compass word, as in `North 45 degrees West.` and `Due North.`. So `North. 45° W`, `N 45° West .` and `N 45° West..` are refused.
 - There are seven notations: azimuths from north and from south, quadrant bearings in marks and in words, decimal degrees, gons and mils.
 - A decimal has nothing before it, and may be followed only by its own unit.
 - An angle, an azimuth, a bearing, a deflection, a total, a misclosure or a correction may be printed to the nearest second, as `47°38'53"`, or minute, as `47°39'`. In words, the same parts are left off, and one of any unit is singular.

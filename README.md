@@ -85,7 +85,7 @@ demo/main.stet is a longer example. Build and run it with `stet build demo/main.
 | Check a traverse | `Closing.of_angles(angles, hand, start, end)` or `Closing.of_deflections(deflections, start, end)`. Its `corner_count` is the number of stations. |
 | Balance a traverse in place | `balance_angles(edit angles, hand, start, end, tolerance)` or `balance_deflections(edit deflections, start, end, tolerance)` returns that `Closing`, or fails with a `TraverseError`. For a loop of deflections, give its start as the end too. |
 
-Angles, bearings, deflections and tolerances may be typed as plats and deeds write them: `N 47°-38'-52" E`, `N47d38m52sE`, `N. 47 deg. 38 min. 52 sec. E.` or `North 47 degrees, 38 minutes, and 52 seconds, East`. `Due North` and the other three are bearings too. NOTES.md has the exact rules.
+Angles, bearings, deflections and tolerances may be typed as plats and deeds write them: `N 47°-38'-52" E`, `N47d38m52sE`, `N. 47 deg. 38 min. 52 sec. E.` or `North 47 degrees, 38 minutes, and 52 seconds, East`. `Due North` and the other three are bearings too, and a period may follow the last word, as at the end of a sentence. NOTES.md has the exact rules.
 
 Packed digits aren't read. In degrees, minutes and seconds, the degrees may have at most three digits, so `0030` and `4530` are refused. But `030` and `130` are whole degrees, and not 0°30' and 1°30'.
 

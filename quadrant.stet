@@ -139,7 +139,7 @@ spec fn has_sixty_before(text: [u8], mark: [u8]) -> Bool {
 }
 
 // Reads a bearing in letters or in words, with its angle in any form that Angle.parse reads. It
-// also reads Due North, Due East, Due South and Due West.
+// also reads Due North, Due East, Due South and Due West. A period may follow the last word.
 pub fn Bearing.parse(text: Str) -> Bearing fails ReadError {
   claim if succeeds { is_bearing_typed_as(trimmed(text.bytes), result) }
   claim never allocates
@@ -166,8 +166,9 @@ fn Scanner.cardinal_point(edit self) -> Bearing fails ReadError {
   size_with_blanks = @rest.size
   @skip_blanks()
   if @rest.size == size_with_blanks { fail ReadError.not_a_bearing }
+  word = @rest.strip_suffix(".") else @rest
   for (name, degrees) in [("north", 0), ("east", 90), ("south", 180), ("west", 270)] {
-    if @rest.equals_no_case_ascii(name) { return Angle(degrees).bearing() }
+    if word.equals_no_case_ascii(name) { return Angle(degrees).bearing() }
   }
 
   fail ReadError.not_a_bearing
@@ -175,7 +176,7 @@ fn Scanner.cardinal_point(edit self) -> Bearing fails ReadError {
 
 // Why what follows the angle isn't just a compass point. If it ends in one, the slip comes earlier.
 fn refusal_of(ending: [u8]) -> ReadError {
-  points = ["east", "e", "e.", "west", "w", "w."]
+  points = ["east", "east.", "e", "e.", "west", "west.", "w", "w."]
   has_point = points.any(point => ending.last_items(point.size).equals_no_case_ascii(point))
   if has_point { :not_an_angle } else { :not_a_bearing }
 }
@@ -199,7 +200,8 @@ fn Scanner.is_first_of(edit self, first: Str, second: Str) -> Bool fails ReadErr
   fail ReadError.not_a_bearing
 }
 
-// Moves past a compass point's name, or its initial with or without a period.
+// Moves past a compass point's name, or its initial with or without a period. A period after the
+// name has to end the text.
 fn Scanner.accept_point(edit self, name: Str) -> Bool {
   proved require is_word(name.bytes)
   claim if result {
@@ -209,7 +211,9 @@ fn Scanner.accept_point(edit self, name: Str) -> Bool {
   }
 
   @skip_blanks()
-  if not @accept(name) {
+  if @accept(name) {
+    if @rest.size == 1 { _ = @accept(".") }
+  } else {
     if not @accept(name.first_chars(1)) { return false }
     _ = @accept(".")
   }

@@ -35,7 +35,8 @@ pub spec fn is_bearing_typed_as(text: [u8], bearing: Bearing) -> Bool {
   }
 }
 
-spec fn is_cardinal_point(name: [u8], bearing: Bearing) -> Bool {
+spec fn is_cardinal_point(text: [u8], bearing: Bearing) -> Bool {
+  name = text.strip_suffix(".") else text
   written = (bearing.quadrant, bearing.angle)
   (spells(name, "north") and written == (:north_east, Angle(0)))
     or (spells(name, "east") and written == (:north_east, Angle(90)))
@@ -169,9 +170,13 @@ spec fn begins(text: [u8], word: [u8]) -> Bool {
 
 spec fn spells(text: [u8], word: [u8]) -> Bool { text.size == word.size and begins(text, word) }
 
-// Whether the text ends in this name, or its initial with or without a period.
+// Whether the text ends in this name or its initial, with or without a period.
 spec fn ends_in_point(text: [u8], name: [u8]) -> Bool {
-  name.size > 0 and (ends(text, name) or ends(text, [name[0]]) or ends(text, [name[0], '.']))
+  name.size > 0
+    and (ends(text, name)
+      or ends(text, name + ".")
+      or ends(text, [name[0]])
+      or ends(text, [name[0], '.']))
 }
 
 spec fn ends(text: [u8], word: [u8]) -> Bool {
