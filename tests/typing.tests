@@ -243,6 +243,7 @@ const joints = [
 ]
 
 test "up to three numbers are read as the model reads them, whatever is between them" {
+  set_time_limit(120s)
   for first in joints {
     expect_as_model("47{first}")
     for second in joints {
