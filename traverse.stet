@@ -172,6 +172,7 @@ fn Shares.correct_deflections(self, edit deflections: [Deflection]) {
     == tenths_deflected(before) + @total_of_first(deflections.size)
 
   for at in 0..deflections.size {
+    // The total has moved by the corrections that have been made so far.
     invariant tenths_deflected(deflections) == tenths_deflected(before) + @total_of_first(at)
 
     deflections[at] = Deflection { in_tenths: deflections[at].in_tenths + @of(at).in_tenths }
