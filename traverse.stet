@@ -126,7 +126,17 @@ pub fn balance_deflections(
   if not closing.is_within(tolerance) { fail :outside_tolerance(closing.misclosure()) }
   shares = closing.shares()
   if shares.first_to_reverse(deflections) is some(at) { fail :station_out_of_range(at) }
-  shares.correct_deflections(edit deflections)
+
+  // A helper would need a clause about every station. As a `require` that costs an importer one
+  // more pass, and as a `proved require` it stops one that says `must not panic` from releasing.
+  for at in 0..deflections.size {
+    // The total has moved by the corrections that have been made so far.
+    invariant tenths_deflected(deflections)
+      == tenths_deflected(measured) + shares.total_of_first(at)
+
+    deflections[at] = Deflection { in_tenths: deflections[at].in_tenths + shares.of(at).in_tenths }
+  }
+
   closing
 }
 
@@ -155,28 +165,6 @@ fn Shares.first_to_reverse(self, deflections: [Deflection]) -> Size? {
   }
 
   none
-}
-
-fn Shares.correct_deflections(self, edit deflections: [Deflection]) {
-  proved require @larger_count <= deflections.size
-
-  // An importer's release couldn't prove the guards with this as a `proved require`.
-  require every i in 0..deflections.size {
-    -tenths_per_half_turn < deflections[i].in_tenths + @of(i).in_tenths < tenths_per_half_turn
-  }
-
-  spec before = old deflections
-
-  claim every i in 0..deflections.size { swung(before, deflections, i) == @of(i).in_tenths }
-  claim tenths_deflected(deflections)
-    == tenths_deflected(before) + @total_of_first(deflections.size)
-
-  for at in 0..deflections.size {
-    // The total has moved by the corrections that have been made so far.
-    invariant tenths_deflected(deflections) == tenths_deflected(before) + @total_of_first(at)
-
-    deflections[at] = Deflection { in_tenths: deflections[at].in_tenths + @of(at).in_tenths }
-  }
 }
 
 spec fn Shares.total_of_first(self, count: Int) -> Int {
