@@ -119,13 +119,14 @@ On one x86-64 core, bench/main.stet measures about 2 ns for a sum (10 ns by coun
 ### Reading
 These are about text that's accepted. Which texts are accepted is only tested.
 
-- Each part of an angle, a bearing or a deflection is the number that was typed with that mark or in that place. None is carried, dropped or rounded, and the degrees have at most three digits, as a tolerance's do. typed.stet says what that means.
+- Each part of an angle, a bearing or a deflection is the number that was typed with that mark or in that place. None is carried, dropped or rounded. typed.stet says what that means.
 - A bearing has the quadrant that was typed. `Due North` and the like give the point that they name.
 - A deflection is less than 180°. Unless it's zero, it turns to the side that its text ends with.
 - A tolerance's first number has a mark. The tolerance is exactly as large as the parts that were typed, each in the unit of its mark or its place.
+- In any of those, the degrees were typed with at most three digits.
 - Decimal degrees, gons and mils are less than a whole turn, and have nothing with them but blanks and their own unit. They're read to the nearest tenth of a second, however many digits they have. A tie goes to the even tenth, and one that rounds up to a whole turn is 0°.
 
-The first four rules are proved only for the numbers in the text and the marks straight after them. That a stray decimal point, comma, sign, mark or letter is refused is only tested. So the proofs alone would let `.5"` be read as 5", `"30` as 30°, or a text with no number as 0°.
+The first five rules are proved only for the numbers in the text and the marks straight after them. That a stray decimal point, comma, sign, mark or letter is refused is only tested. So the proofs alone would let `.5"` be read as 5", `"30` as 30°, or a text with no number as 0°.
 
 ### Loops and traverses
 - A `Closing` has the true measured total, required total and misclosure. Its corrections add up to exactly the opposite of that misclosure, differ by at most a tenth of a second, and never go the wrong way. The odd tenths go to the first corners.
@@ -155,5 +156,5 @@ The first four rules are proved only for the numbers in the text and the marks s
 - How an `Overlap` is printed, and the messages of errors, apart from the one that gives a loop's misclosure. Each has an example.
 - The optimized vector loops. The proofs are about the source, so test/large_loop.sh balances loops of up to half a million corners in an optimized build.
 - That carrying and balancing take time in proportion to the number of stations. Balancing makes three passes over them, and carrying makes one. test/large_traverse.sh balances and carries a million of each kind, which has to take less than 20 seconds.
-- That a program which says `must not panic` is released. test/importer.sh adds the package to a separate project, and releases each public call, alone and with all the others.
+- That a program which says `must not panic` is released. test/importer.sh adds the package to a separate project, and releases a program that makes every public call. slow/each_call.sh releases each call alone, and has to be run by hand.
 - An argument that's out of range panics: a part given to `Angle(…)`, a count given to `Angle.from_tenths`, an index given to `correction`, or a list of more than 2^39 angles.

@@ -60,9 +60,13 @@ for name in $(sed -nE 's/\.new\(/(/; s/^pub (simd |inline )?fn (\w+\.)?(\w+).*/\
   grep -qw "$name" calls || { echo "tests/public_calls.txt doesn't call $name"; exit 1; }
 done
 
-# What a release can prove of one call depends on which others it makes, so they're tried both ways.
-while read -r call; do program_with "$call" | release; done <calls
 program_with "$(cat calls)" | release
+
+# What a release can prove of one call depends on which others it makes, so slow/each_call.sh tries
+# each one alone too.
+if [ "$1" = --each-call ]; then
+  while read -r call; do program_with "$call" | release; done <calls
+fi
 
 release <<'END'
 must not panic
