@@ -26,6 +26,15 @@ test "a correction carries into the degrees" {
   expect corners == [Angle(300); 3]
 }
 
+test "exterior corners are balanced, and balancing them again changes nothing" {
+  var corners = [Angle(270), Angle(270), Angle(270), Angle(269, 59, 53)]
+  adjusted = `[270°00'01.8", 270°00'01.8", 270°00'01.7", 269°59'54.7"]`
+  expect "{balance(edit corners, :exterior, Angle(0, 0, 10)).misclosure()}" == `-0°00'07.0"`
+  expect "{corners}" == adjusted
+  expect "{balance(edit corners, :exterior, Angle(0)).misclosure()}" == `0°00'00.0"`
+  expect "{corners}" == adjusted
+}
+
 test "the tolerance itself is accepted, and a tenth more is refused" {
   sign = each(-1, 1)
   var corners = [Angle(60), Angle(60), Angle.from_tenths(60 * 36_000 + sign * 11)]
@@ -67,6 +76,17 @@ test "a corner at 0° is no obstacle if its share is nothing" {
 test "a refusal names the first corner that would wrap" {
   var corners = [Angle(180), Angle(0), Angle(0), Angle(180, 0, 1)]
   expect balance(edit corners, :interior, arc_second) fails :corner_out_of_range(1)
+}
+
+test "a loop's tolerance is reported before a corner's range" {
+  (tolerance, reason) = each(
+    (Angle(0, 0, 19, 9), LoopError.outside_tolerance(Sweep { in_tenths: 200 })),
+    (Angle(0, 0, 20), LoopError.corner_out_of_range(2)),
+  )
+
+  var corners = [Angle(90), Angle(90, 0, 20), Angle(0)]
+  expect balance(edit corners, :interior, tolerance) fails reason
+  expect corners == [Angle(90), Angle(90, 0, 20), Angle(0)]
 }
 
 test "a refusal says what's wrong" {

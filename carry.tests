@@ -71,6 +71,13 @@ test "a loop's legs depend on the way it was walked, and not on the side that wa
   ]
 }
 
+test "a loop's check passes whichever walk is given" {
+  (walk, degrees) =
+    each((Walk.clockwise, [0, 120, 240, 0]), (Walk.counterclockwise, [0, 240, 120, 0]))
+  legs = carry_loop(List.filled(3, Angle(60)), :interior, walk, Angle(0))
+  expect legs.map(leg => leg.direction()) == degrees.map(count => Angle(count))
+}
+
 test "the check of an unbalanced loop is out by its misclosure" {
   corners = ["92-14-37", "131-23-43", "97-12-59", "89-03-01", "130-05-51.2"].map(Angle.parse)
   expect bearings_around(corners, :interior, :counterclockwise).last() == `N 47°39'03.9" E`

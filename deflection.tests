@@ -31,6 +31,14 @@ test "a deflection's refusal names what's wrong" {
   ) fails :not_an_angle
 }
 
+test "a deflection with two slips is refused for its side, then its angle, and then its size" {
+  expect Deflection.parse("400 degR") fails :deflection_without_side
+  expect Deflection.parse("200°60' L") fails :sixty_minutes_or_more
+}
+
+// Only a bearing may have a comma and a compass point.
+expect Deflection.parse("45°, E L") fails :not_an_angle
+
 test "a side that touches a word isn't a side" {
   text = each(
     "12 degr",

@@ -81,6 +81,11 @@ test "a decimal with another unit, or with more after it, is refused" {
   expect Angle.parse_in("1°s", :decimal_degrees) fails :not_an_angle
 }
 
+test "º marks degrees in an angle, but not in a decimal" {
+  expect Angle.parse("45º30'") == Angle(45, 30)
+  expect Angle.parse_in("45.5º", :decimal_degrees) fails :not_an_angle
+}
+
 test "a decimal with a sign, a comma or a compass point is refused" {
   text = each("45.5° W", "45.5-", "45.5,", "+45.5")
   expect Angle.parse_in(text, :decimal_degrees) fails :not_an_angle

@@ -32,6 +32,13 @@ test "a part that's too large is refused, and not carried" {
   expect Angle.parse(each("12-59-59.95", "12-59-59.9001")) fails :finer_than_a_tenth
 }
 
+test "an angle with two slips is refused for the one that's found first" {
+  expect Angle.parse("400°60'") fails :whole_turn_or_more
+  expect Angle.parse(each("0030°60'", "400.5°", "12°60.5'")) fails :not_an_angle
+  expect Angle.parse(`12°60'60"`) fails :sixty_minutes_or_more
+  expect Angle.parse(`12°59'60.25"`) fails :sixty_seconds_or_more
+}
+
 test "text with no clear meaning is refused" {
   expect Angle.parse(each("", " ", "°", "north", "-12", "+12", "12x", "12°°")) fails :not_an_angle
   expect Angle.parse(each("45.30", "12°30.5'", "1-2-3.", "1-2-.5", "1-2-3,5")) fails :not_an_angle

@@ -110,6 +110,17 @@ test "an angle isn't corrected below 0° or up to 360°" {
   expect angles == angles_in(book)
 }
 
+test "a traverse's tolerance is reported before an angle's range" {
+  (tolerance, reason) = each(
+    (Angle(0, 0, 3, 9), TraverseError.outside_tolerance(Sweep { in_tenths: 40 })),
+    (Angle(0, 0, 4), TraverseError.station_out_of_range(1)),
+  )
+
+  var angles = [Angle(180), Angle(0, 0, 1)]
+  expect balance_angles(edit angles, :left, Angle(0), Angle(180, 0, 3), tolerance) fails reason
+  expect angles == [Angle(180), Angle(0, 0, 1)]
+}
+
 test "a traverse's refusal says what's wrong" {
   expect "{TraverseError.no_stations}" == "a traverse with no stations has nothing to balance"
   expect "{TraverseError.outside_tolerance(Sweep { in_tenths: -612 })}"
@@ -131,6 +142,14 @@ test "a correction may change a deflection's side" {
   var route = deflections_in(["0-00-02 R", "30 L", "10-00-10 R"])
   _ = balance_deflections(edit route, Angle(90), Angle(70), fifteen_seconds)
   expect "{route}" == `[0°00'02.0" L, 30°00'04.0" L, 10°00'06.0" R]`
+}
+
+test "a left deflection that's corrected to zero is to the right" {
+  var route = deflections_in(["0-00-02 L", "29-59-58 R"])
+  closing = balance_deflections(edit route, Angle(10), Angle(40), ten_seconds)
+  expect "{closing.misclosure()}" == `-0°00'04.0"`
+  expect "{route}" == `[0°00'00.0" R, 30°00'00.0" R]`
+  expect carry_deflections(route, Angle(10)).map(leg => leg.answer) == [Angle(10), Angle(40)]
 }
 
 test "a loop of deflections closes on its start" {
@@ -162,4 +181,15 @@ test "deflections that are refused are left as they were" {
   expect balance_deflections(edit route, Angle(0), end, fifteen_seconds) fails reason
   expect route == deflections_in(book)
   expect balance_deflections(edit route[..0], Angle(0), end, fifteen_seconds) fails :no_stations
+}
+
+test "a traverse's tolerance is reported before a deflection's range" {
+  (tolerance, reason) = each(
+    (Angle(0, 0, 1, 9), TraverseError.outside_tolerance(Sweep { in_tenths: -20 })),
+    (Angle(0, 0, 2), TraverseError.station_out_of_range(1)),
+  )
+
+  var route = deflections_in(["10 R", "179-59-59 R"])
+  expect balance_deflections(edit route, Angle(0), Angle(190, 0, 1), tolerance) fails reason
+  expect route == deflections_in(["10 R", "179-59-59 R"])
 }

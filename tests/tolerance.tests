@@ -58,6 +58,17 @@ test "only a lone number is carried, and only below a whole turn" {
   expect Angle.parse(`90"`) fails :sixty_seconds_or_more
 }
 
+test "a tolerance's later numbers go by their place" {
+  expect Angle.parse_tolerance("0°30") == Angle(0, 30)
+  expect Angle.parse_tolerance("1'30") == Angle(0, 1, 30)
+}
+
+// Its size is judged before its fraction.
+expect Angle.parse_tolerance(`1296000.25"`) fails :whole_turn_or_more
+
+// Only a bearing may have a comma and a compass point.
+expect Angle.parse_tolerance(`30", E`) fails :not_an_angle
+
 // This starts from the size that's meant, so it shares no grammar with the reader.
 test "a tolerance in one unit is read at its size with a mark, and refused without one" (
   size: AngleInTenths,
