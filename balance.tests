@@ -89,14 +89,6 @@ test "a loop's tolerance is reported before a corner's range" {
   expect corners == [Angle(90), Angle(90, 0, 20), Angle(0)]
 }
 
-test "a refusal says what's wrong" {
-  expect "{LoopError.too_few_corners}" == "a loop needs at least three corners"
-  expect "{LoopError.outside_tolerance(Sweep { in_tenths: -612 })}"
-    == `the misclosure of -0°01'01.2" is outside the tolerance`
-
-  expect "{LoopError.corner_out_of_range(0)}" == "correcting corner 1 would take it past 0° or 360°"
-}
-
 // Hands out the error a tenth at a time, going around the loop until it closes.
 fn dealt_out(measured: [Int], required: Int) -> List<Int> {
   var corners = copy measured, at = 0

@@ -13,6 +13,7 @@ part quadrant
 part notation
 part arc
 part sweep
+part refusal
 part closing
 part balance
 part deflection

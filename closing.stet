@@ -5,27 +5,6 @@ part of bearings
 // Which side of the loop its corners were measured on.
 pub type Side = interior | exterior
 
-pub type LoopError =
-  | too_few_corners
-  | outside_tolerance(Sweep)  // The misclosure.
-  // The index of the first corner that would be pushed past 0° or 360°.
-  | corner_out_of_range(Size)
-
-LoopError is Shown {
-  fn text(self) -> Text {
-    claim if self is :outside_tolerance(misclosure) {
-      result.bytes
-        == "the misclosure of " + in_marks(misclosure.in_tenths) + " is outside the tolerance"
-    }
-
-    match self {
-      :too_few_corners => "a loop needs at least three corners"
-      :outside_tolerance(misclosure) => "the misclosure of {misclosure} is outside the tolerance"
-      :corner_out_of_range(at) => "correcting corner {at + 1} would take it past 0° or 360°"
-    }
-  }
-}
-
 // The angle check of a loop: what its corners add up to, and what they should. A traverse has one
 // too, whose corners are its stations.
 pub type Closing {

@@ -3,23 +3,6 @@
 
 part of bearings
 
-pub type TraverseError =
-  | no_stations
-  | outside_tolerance(Sweep)  // The misclosure.
-  // The index of the first station whose angle would be pushed past 0° or 360°, or whose
-  // deflection would be pushed to 180°.
-  | station_out_of_range(Size)
-
-TraverseError is Shown {
-  fn text(self) -> Text {
-    match self {
-      :no_stations => "a traverse with no stations has nothing to balance"
-      :outside_tolerance(misclosure) => "{LoopError.outside_tolerance(misclosure)}"
-      :station_out_of_range(at) => "correcting station {at + 1} would take its angle out of range"
-    }
-  }
-}
-
 // Corrects angles to the right or to the left in place, so that they carry from the start to the
 // end. It follows the rules of `balance`, and a refusal changes no angle.
 pub fn balance_angles(

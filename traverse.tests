@@ -121,15 +121,6 @@ test "a traverse's tolerance is reported before an angle's range" {
   expect angles == [Angle(180), Angle(0, 0, 1)]
 }
 
-test "a traverse's refusal says what's wrong" {
-  expect "{TraverseError.no_stations}" == "a traverse with no stations has nothing to balance"
-  expect "{TraverseError.outside_tolerance(Sweep { in_tenths: -612 })}"
-    == `the misclosure of -0°01'01.2" is outside the tolerance`
-
-  expect "{TraverseError.station_out_of_range(1)}"
-    == "correcting station 2 would take its angle out of range"
-}
-
 test "a route of deflections is balanced to the same directions" {
   var route = deflections_in(deflected)
   closing = balance_deflections(edit route, route_start, route_end, ten_seconds)
