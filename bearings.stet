@@ -15,6 +15,7 @@ part arc
 part sweep
 part refusal
 part closing
+part shares
 part balance
 part deflection
 part carry
