@@ -1,4 +1,11 @@
+// Examples of balancing. balance_model.tests has generated loops and traverses.
+
 const arc_second = Angle(0, 0, 1)
+const ten_seconds = Angle(0, 0, 10)
+const fifteen_seconds = Angle(0, 0, 15)
+const adjusted_directions = [Angle(5, 20, 6, 6), Angle(335, 25, 48, 3), Angle(359, 59, 57)]
+
+// Loops
 
 test "a five-sided loop agrees with the hand calculation" {
   var corners = [
@@ -89,52 +96,134 @@ test "a loop's tolerance is reported before a corner's range" {
   expect corners == [Angle(90), Angle(90, 0, 20), Angle(0)]
 }
 
-// Hands out the error a tenth at a time, going around the loop until it closes.
-fn dealt_out(measured: [Int], required: Int) -> List<Int> {
-  var corners = copy measured, at = 0
-  while corners.sum() != required {
-    corners[at] += if corners.sum() < required { 1 } else { -1 }
-    at = (at + 1) % corners.size
-  }
+// Traverses of angles
 
-  corners
+test "a balanced route lands on its closing direction" {
+  (hand, book, corrections, adjusted) = each(
+    (Hand.right, to_right, [-34, -33, -33], ["195-20-06.6", "150-05-41.7", "204-34-08.7"]),
+    (Hand.left, to_left, [34, 33, 33], ["164-39-53.4", "209-54-18.3", "155-25-51.3"]),
+  )
+
+  var angles = angles_in(book)
+  closing = balance_angles(edit angles, hand, route_start, route_end, ten_seconds)
+  expect closing == Closing.of_angles(angles_in(book), hand, route_start, route_end)
+  expect [0, 1, 2].map(at => closing.correction(at).in_tenths) == corrections
+  expect angles == angles_in(adjusted)
+  expect carry_angles(angles, hand, route_start).map(leg => leg.answer) == adjusted_directions
 }
 
-// A corner's place on the circle, and its error of measurement, in tenths.
-data Sighting { place: AngleInTenths, error: i8 }
+test "a route outside the tolerance is refused, and left as it was" {
+  (end, tolerance, in_tenths) =
+    each((route_end, Angle(0, 0, 9, 9), 100), (Angle(180, 0, 7), fifteen_seconds, 6_480_000))
+  var angles = angles_in(to_right)
+  misclosure = Sweep { in_tenths }
+  expect balance_angles(edit angles, :right, route_start, end, tolerance) fails :outside_tolerance(
+    misclosure
+  )
+  expect angles == angles_in(to_right)
+}
 
-test "balancing agrees with dealing out tenths" (sightings: List<Sighting>, tolerance: u8) {
-  if sightings.size < 3 { return }
+test "one station can be balanced, and none can't" {
+  var angles = [Angle(90, 0, 4)]
+  _ = balance_angles(edit angles, :right, Angle(0), Angle(270), fifteen_seconds)
+  expect angles == [Angle(90)]
+  expect balance_angles(
+    edit angles[..0],
+    :right,
+    Angle(0),
+    Angle(0),
+    fifteen_seconds,
+  ) fails :no_stations
+}
 
-  // Points on a circle make a true polygon, each of whose angles is half of the opposite arc. That
-  // has corners of 0° too, where points coincide.
-  places = sightings.map(sighting => sighting.place / 2).sorted()
-  n = places.size
-  (side, required) =
-    each((Side.interior, (n - 2) * 6_480_000), (Side.exterior, (n + 2) * 6_480_000))
-  measured = List.filled_by(n, i => {
-    before = if i == 0 { places[n - 1] - 6_480_000 } else { places[i - 1] }
-    after = if i == n - 1 { places[0] + 6_480_000 } else { places[i + 1] }
-    inside = 6_480_000 - (after - before)
-    exact = if side == :interior { inside } else { 12_960_000 - inside }
-    (exact + sightings[i].error).clamp(0, 12_959_999)
-  })
+test "an angle isn't corrected below 0° or up to 360°" {
+  (book, end) =
+    each((["180", "0-00-01"], Angle(179, 59, 57)), (["180", "359-59-59"], Angle(180, 0, 1)))
 
-  var corners = measured.map(count => Angle.from_tenths(count))
-  var expected = dealt_out(measured, required)
-  limit = Angle.from_tenths(tolerance)
-  error = measured.sum() - required
-  if error.abs() > tolerance {
-    expect balance(edit corners, side, limit) fails :outside_tolerance(Sweep { in_tenths: error })
-    expected = measured
-  } else if expected.find_where(count => count < 0 or count >= 12_960_000) is some(at) {
-    expect balance(edit corners, side, limit) fails :corner_out_of_range(at)
-    expected = measured
-  } else {
-    closing = balance(edit corners, side, limit)
-    expect closing.misclosure().in_tenths == error
-    expect (closing.measured.in_tenths, closing.required.in_tenths) == (measured.sum(), required)
-  }
+  var angles = angles_in(book)
+  expect balance_angles(
+    edit angles,
+    :right,
+    Angle(0),
+    end,
+    fifteen_seconds,
+  ) fails :station_out_of_range(1)
+  expect angles == angles_in(book)
+}
 
-  expect corners.map(corner => Int(corner.in_tenths())) == expected
+test "a traverse's tolerance is reported before an angle's range" {
+  (tolerance, reason) = each(
+    (Angle(0, 0, 3, 9), TraverseError.outside_tolerance(Sweep { in_tenths: 40 })),
+    (Angle(0, 0, 4), TraverseError.station_out_of_range(1)),
+  )
+
+  var angles = [Angle(180), Angle(0, 0, 1)]
+  expect balance_angles(edit angles, :left, Angle(0), Angle(180, 0, 3), tolerance) fails reason
+  expect angles == [Angle(180), Angle(0, 0, 1)]
+}
+
+// Traverses of deflections
+
+test "a route of deflections is balanced to the same directions" {
+  var route = deflections_in(deflected)
+  closing = balance_deflections(edit route, route_start, route_end, ten_seconds)
+  expect closing == Closing.of_deflections(deflections_in(deflected), route_start, route_end)
+  expect "{route}" == `[15°20'06.6" R, 29°54'18.3" L, 24°34'08.7" R]`
+  expect carry_deflections(route, route_start).map(leg => leg.answer) == adjusted_directions
+}
+
+test "a correction may change a deflection's side" {
+  var route = deflections_in(["0-00-02 R", "30 L", "10-00-10 R"])
+  _ = balance_deflections(edit route, Angle(90), Angle(70), fifteen_seconds)
+  expect "{route}" == `[0°00'02.0" L, 30°00'04.0" L, 10°00'06.0" R]`
+}
+
+test "a left deflection that's corrected to zero is to the right" {
+  var route = deflections_in(["0-00-02 L", "29-59-58 R"])
+  closing = balance_deflections(edit route, Angle(10), Angle(40), ten_seconds)
+  expect "{closing.misclosure()}" == `-0°00'04.0"`
+  expect "{route}" == `[0°00'00.0" R, 30°00'00.0" R]`
+  expect carry_deflections(route, Angle(10)).map(leg => leg.answer) == [Angle(10), Angle(40)]
+}
+
+test "a loop of deflections closes on its start" {
+  var triangle = deflections_in(["120-00-01 L", "120-00-02 L", "120-00-03 L"])
+  _ = balance_deflections(edit triangle, Angle(10), Angle(10), fifteen_seconds)
+  expect "{triangle}" == `[119°59'59.0" L, 120°00'00.0" L, 120°00'01.0" L]`
+}
+
+test "a loop of deflections that crosses itself closes at 0°" {
+  var bow_tie = deflections_in(["135-00-04 R", "135 L", "135 L", "135 R"])
+  closing = balance_deflections(edit bow_tie, Angle(0), Angle(0), fifteen_seconds)
+  expect "{closing.required}" == `0°00'00.0"`
+  expect "{bow_tie}" == `[135°00'03.0" R, 135°00'01.0" L, 135°00'01.0" L, 134°59'59.0" R]`
+}
+
+test "deflections that are refused are left as they were" {
+  (book, end, reason) = each(
+    (["10 R", "179-59-59 R"], Angle(190, 0, 1), TraverseError.station_out_of_range(1)),
+    (["10 L", "179-59-59 L"], Angle(169, 59, 59), TraverseError.station_out_of_range(1)),
+    (["179-59-59 R", "179-59-59 R"], Angle(0), TraverseError.station_out_of_range(0)),
+    (
+      ["10 R", "10 L"],
+      Angle(0, 0, 15, 1),
+      TraverseError.outside_tolerance(Sweep { in_tenths: -151 }),
+    ),
+  )
+
+  var route = deflections_in(book)
+  expect balance_deflections(edit route, Angle(0), end, fifteen_seconds) fails reason
+  expect route == deflections_in(book)
+  expect balance_deflections(edit route[..0], Angle(0), end, fifteen_seconds) fails :no_stations
+}
+
+test "a traverse's tolerance is reported before a deflection's range" {
+  (tolerance, reason) = each(
+    (Angle(0, 0, 1, 9), TraverseError.outside_tolerance(Sweep { in_tenths: -20 })),
+    (Angle(0, 0, 2), TraverseError.station_out_of_range(1)),
+  )
+
+  var route = deflections_in(["10 R", "179-59-59 R"])
+  expect balance_deflections(edit route, Angle(0), Angle(190, 0, 1), tolerance) fails reason
+  expect route == deflections_in(["10 R", "179-59-59 R"])
 }

@@ -5,15 +5,13 @@ fn sum_in(working: Working) -> Text {
 const route_directions = [Angle(5, 20, 10), Angle(335, 25, 55), Angle(0, 0, 7)]
 
 test "an angle to the right is added to the back azimuth" {
-  angles = [Angle(195, 20, 10), Angle(150, 5, 45), Angle(204, 34, 12)]
-  workings = carry_angles(angles, :right, start: Angle(350)).list()
+  workings = carry_angles(angles_in(to_right), :right, route_start).list()
   expect workings.map(working => working.answer) == route_directions
   expect sum_in(workings[0]) == `170°00'00.0" + 195°20'10.0"`
 }
 
 test "an angle to the left is taken from the back azimuth" {
-  angles = [Angle(164, 39, 50), Angle(209, 54, 15), Angle(155, 25, 48)]
-  workings = carry_angles(angles, :left, start: Angle(350)).list()
+  workings = carry_angles(angles_in(to_left), :left, route_start).list()
   expect workings.map(working => working.answer) == route_directions
   expect sum_in(workings[1]) == `185°20'10.0" - 209°54'15.0"`
 }
@@ -105,13 +103,7 @@ test "a loop needs three corners to be carried" {
 }
 
 test "a right deflection is added to the arriving azimuth, and a left one is taken from it" {
-  deflections = [
-    try Deflection.of(Angle(15, 20, 10), :right),
-    try Deflection.of(Angle(29, 54, 15), :left),
-    try Deflection.of(Angle(24, 34, 12), :right),
-  ]
-
-  workings = carry_deflections(deflections, start: Angle(350)).list()
+  workings = carry_deflections(deflections_in(deflected), route_start).list()
   expect workings.map(working => working.answer) == route_directions
   expect sum_in(workings[0]) == `350°00'00.0" + 15°20'10.0"`
   expect sum_in(workings[1]) == `5°20'10.0" - 29°54'15.0"`

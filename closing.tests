@@ -47,3 +47,48 @@ test "a loop that's out by a whole turn doesn't close" {
 }
 
 expect Closing.of(List.filled(each(0, 1, 2), Angle(0)), :interior) fails :too_few_corners
+
+fn figures(closing: Closing) -> Text {
+  "{closing.measured} - {closing.required} = {closing.misclosure()}"
+}
+
+test "a route's misclosure has the sign of the way that its angles were turned" {
+  expect figures(Closing.of_angles(angles_in(to_right), :right, route_start, route_end))
+    == `550°00'07.0" - 549°59'57.0" = 0°00'10.0"`
+
+  expect figures(Closing.of_angles(angles_in(to_left), :left, route_start, route_end))
+    == `529°59'53.0" - 530°00'03.0" = -0°00'10.0"`
+
+  expect figures(Closing.of_deflections(deflections_in(deflected), route_start, route_end))
+    == `10°00'07.0" - 9°59'57.0" = 0°00'10.0"`
+}
+
+test "left deflections count as negative" {
+  route = deflections_in(["0-00-02 R", "30 L", "10-00-10 R"])
+  expect figures(Closing.of_deflections(route, start: Angle(90), end: Angle(70)))
+    == `-19°59'48.0" - -20°00'00.0" = 0°00'12.0"`
+
+  triangle = deflections_in(["120-00-01 L", "120-00-02 L", "120-00-03 L"])
+  expect figures(Closing.of_deflections(triangle, start: Angle(10), end: Angle(10)))
+    == `-360°00'06.0" - -360°00'00.0" = -0°00'06.0"`
+}
+
+test "of two totals that are equally near, the smaller is required" {
+  end = Angle(180, 0, 7)
+  expect figures(Closing.of_angles(angles_in(to_right), :right, route_start, end))
+    == `550°00'07.0" - 370°00'07.0" = 180°00'00.0"`
+
+  expect figures(Closing.of_angles(angles_in(to_left), :left, route_start, end))
+    == `529°59'53.0" - 349°59'53.0" = 180°00'00.0"`
+
+  expect figures(Closing.of_deflections(deflections_in(deflected), route_start, end))
+    == `10°00'07.0" - -169°59'53.0" = 180°00'00.0"`
+
+  expect figures(Closing.of_angles(angles_in(to_right), :right, route_start, Angle(180, 0, 6, 9)))
+    == `550°00'07.0" - 730°00'06.9" = -179°59'59.9"`
+}
+
+test "a traverse needs a station" {
+  expect Closing.of_angles([], each(Hand.all), route_start, route_start) fails :no_stations
+  expect Closing.of_deflections([], route_start, route_start) fails :no_stations
+}

@@ -1,13 +1,75 @@
-// Compares traverses with a model in plain counts of tenths. It walks the traverse for each
-// direction, searches for the required total, and hands out the error in rounds.
+// Compares balancing with a model in plain counts of tenths, which hands out the error in rounds.
+// For a traverse, it walks the stations for each direction, and searches for the required total.
 
-import bearings {
-  Angle, Closing, Deflection, Hand, Sweep, TraverseError, balance_angles, balance_deflections,
-  carry_angles, carry_deflections,
+import ./bearings {
+  Angle, AngleInTenths, Closing, Deflection, Hand, Side, Sweep, TraverseError, balance,
+  balance_angles, balance_deflections, carry_angles, carry_deflections,
 }
 
 const turn = 12_960_000
 const half_turn = 6_480_000
+
+// Hands out the error a tenth at a time, going around the stations until they close. While much is
+// owed, every station gets a handful at once, since an error may be millions of tenths.
+fn dealt_out(measured: [Int], required: Int) -> List<Int> {
+  sign = (required - measured.sum()).sign()
+  var stations = copy measured, at = 0
+  for handful in [20_000, 200] {
+    while (required - stations.sum()).abs() >= handful * stations.size {
+      for edit station in stations { station += sign * handful }
+    }
+  }
+
+  while stations.sum() != required {
+    stations[at] += sign
+    at = (at + 1) % stations.size
+  }
+
+  stations
+}
+
+// Loops
+
+// A corner's place on the circle, and its error of measurement, in tenths.
+data Sighting { place: AngleInTenths, error: i8 }
+
+test "balancing agrees with dealing out tenths" (sightings: List<Sighting>, tolerance: u8) {
+  if sightings.size < 3 { return }
+
+  // Points on a circle make a true polygon, each of whose angles is half of the opposite arc. That
+  // has corners of 0° too, where points coincide.
+  places = sightings.map(sighting => sighting.place / 2).sorted()
+  n = places.size
+  (side, required) =
+    each((Side.interior, (n - 2) * 6_480_000), (Side.exterior, (n + 2) * 6_480_000))
+  measured = List.filled_by(n, i => {
+    before = if i == 0 { places[n - 1] - 6_480_000 } else { places[i - 1] }
+    after = if i == n - 1 { places[0] + 6_480_000 } else { places[i + 1] }
+    inside = 6_480_000 - (after - before)
+    exact = if side == :interior { inside } else { 12_960_000 - inside }
+    (exact + sightings[i].error).clamp(0, 12_959_999)
+  })
+
+  var corners = measured.map(count => Angle.from_tenths(count))
+  var expected = dealt_out(measured, required)
+  limit = Angle.from_tenths(tolerance)
+  error = measured.sum() - required
+  if error.abs() > tolerance {
+    expect balance(edit corners, side, limit) fails :outside_tolerance(Sweep { in_tenths: error })
+    expected = measured
+  } else if expected.find_where(count => count < 0 or count >= 12_960_000) is some(at) {
+    expect balance(edit corners, side, limit) fails :corner_out_of_range(at)
+    expected = measured
+  } else {
+    closing = balance(edit corners, side, limit)
+    expect closing.misclosure().in_tenths == error
+    expect (closing.measured.in_tenths, closing.required.in_tenths) == (measured.sum(), required)
+  }
+
+  expect corners.map(corner => Int(corner.in_tenths())) == expected
+}
+
+// Traverses
 
 type Kind = to_right | to_left | deflections
 
@@ -37,17 +99,6 @@ fn required_total(kind: Kind, start: Int, end: Int, stations: [Int]) -> Int {
     )
 
   stations.sum() + (changes.min_by(change => change.abs()) else panic("some total closes it"))
-}
-
-fn dealt_out(measured: [Int], required: Int) -> List<Int> {
-  rounds = (required - measured.sum()) / measured.size
-  var stations = measured.map(angle => angle + rounds), at = 0
-  while stations.sum() != required {
-    stations[at] += if stations.sum() < required { 1 } else { -1 }
-    at += 1
-  }
-
-  stations
 }
 
 fn is_in_range(kind: Kind, angle: Int) -> Bool {
