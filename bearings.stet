@@ -16,10 +16,10 @@ part sweep
 part refusal
 part closing
 part shares
+part measurement
 part balance
 part deflection
 part carry
-part traverse
 part rounded
 
 // An importer that says this too proves the guards again, and can only use the short claims. So a
