@@ -6,10 +6,8 @@ part angle
 part arithmetic
 part working
 part on_paper
-part reading
-part tolerance
-part typed
 part quadrant
+part deflection
 part notation
 part arc
 part sweep
@@ -18,9 +16,17 @@ part closing
 part shares
 part measurement
 part balance
-part deflection
+part tolerance
 part carry
 part rounded
+part reading/refusal
+part reading/scanner
+part reading/angle
+part reading/bearing
+part reading/deflection
+part reading/tolerance
+part reading/notation
+part reading/typed
 
 // An importer that says this too proves the guards again, and can only use the short claims. So a
 // size or an index that a guard needs has a claim of its own. test/importer.sh checks each call.

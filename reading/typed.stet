@@ -61,6 +61,26 @@ spec fn names_side(word: [u8], hand: Hand) -> Bool {
   }
 }
 
+// Whether the text is a decimal that's less than a turn, with nothing else but its own unit, and
+// this is the nearest angle.
+pub spec fn is_decimal_of(text: [u8], unit_tenths: Int, symbol: [u8], angle: Angle) -> Bool {
+  whole = value_of_digits(digits_in(text), 10)
+  digits_in(text).size > 0
+    and is_unit_or_nothing(after_blanks(after_number(text)), symbol)
+    and whole * unit_tenths < 12_960_000
+    and angle.in_tenths() == nearest_product(whole, fraction_in(text), unit_tenths) % 12_960_000
+}
+
+// A unit that's a word may be plural.
+spec fn is_unit_or_nothing(text: [u8], symbol: [u8]) -> Bool {
+  text.size == 0 or spells(text, symbol) or (is_word(symbol) and spells(text, symbol + "s"))
+}
+
+pub spec fn nearest_product(whole: Int, fraction: [u8], factor: Int) -> Int {
+  scale = 10.power(fraction.size)
+  nearest_to((whole * scale + value_of_digits(fraction, 10)) * factor, scale)
+}
+
 // What the text gives for one part. Its first number is in the column `next`, unless it has a mark.
 spec fn part_typed(text: [u8], part: Column, next: Column) -> Int {
   decreases text.size
