@@ -1,3 +1,6 @@
+// Examples of degrees, minutes and seconds. Where a rule holds for the angle of a bearing, a
+// deflection or a tolerance too, it's tested here.
+
 test "an angle is read however it's written" {
   text = each(
     `47°38'52.7"`,
@@ -49,6 +52,58 @@ test "text with no clear meaning is refused" {
 test "a decimal comma after a mark doesn't begin the next part" {
   expect Angle.parse(each("47°38',5", "47°,5")) fails :not_an_angle
   expect Bearing.parse("N 47°38',5 E") fails :not_an_angle
+}
+
+test "a number may not touch an abbreviation's period" {
+  expect Angle.parse(each("47 deg.5", `47 deg 38 min.5"`, "47 deg.38 min")) fails :not_an_angle
+}
+
+test "m is a mark only after d, and s only after m" {
+  text = each("38m", "47°38m", "47d52s", "47deg38m", "47d38min52s", "47d38'52s", "47-38m")
+  expect Angle.parse(text) fails :not_an_angle
+  expect Angle.parse_tolerance(each("30s", "5m")) fails :tolerance_without_mark
+  expect Bearing.parse(each("N 45 SE", "N 45d30 SE")) fails :not_an_angle
+}
+
+test "the parts that letters mark have their usual limits" {
+  expect Angle.parse("47d60m") fails :sixty_minutes_or_more
+  expect Bearing.parse("N 90d0m1s E") fails :past_ninety_degrees
+}
+
+test "a dash after a mark needs a marked number next" {
+  expect Angle.parse(each("47°-38", "47°-", "47° -38'", "47°,-38'")) fails :not_an_angle
+  expect Bearing.parse("N 45°- E") fails :not_an_angle
+}
+
+test "the parts on both sides of an and need their marks" {
+  expect Angle.parse_tolerance(each(`1' and 30"`, `1', AND 30"`)) == Angle(0, 1, 30)
+  expect Angle.parse(each(`47-38 and 52"`, "47° and 38", "47° and", "47°,")) fails :not_an_angle
+}
+
+test "degrees with more than three digits are refused" {
+  expect Angle.parse(each("0030", "00130", "0000", "0030°", "0047-38-52")) fails :not_an_angle
+  expect Bearing.parse("N 0030 E") fails :not_an_angle
+  expect Deflection.parse("0030 R") fails :not_an_angle
+  expect Angle.parse_tolerance("0001°") fails :not_an_angle
+}
+
+test "a whole turn or more, or a tolerance with no mark, is refused for that" {
+  expect Angle.parse(each("4530", "0360")) fails :whole_turn_or_more
+  expect Angle.parse_tolerance("0360°") fails :whole_turn_or_more
+  expect Angle.parse_tolerance("0030") fails :tolerance_without_mark
+}
+
+test "three digits are whole degrees" {
+  expect Angle.parse("030") == Angle(30)
+  expect Angle.parse("130") == Angle(130)
+  expect "{Bearing.parse("N 047-38-52 E")}" == `N 47°38'52.0" E`
+}
+
+test "other units may have more digits" {
+  expect Angle.parse_tolerance(`0030"`) == Angle(0, 0, 30)
+  expect Angle.parse_tolerance(`1200"`) == Angle(0, 20)
+  expect Angle.parse_in("0030", :mils) == Angle(1, 41, 15)
+  expect Angle.parse_in("0045.5", :decimal_degrees) == Angle(45, 30)
 }
 
 test "a printed angle reads back the same" (count: AngleInTenths) {

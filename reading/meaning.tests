@@ -1,7 +1,8 @@
-// Starts from a number whose size is known, and writes its fraction in each way that people do.
-// This knows nothing of what the readers accept, so it can't share a mistake in their grammar.
+// Starts from an angle whose size is known, and writes it in each way that people do. It has to be
+// read at that size, or refused. This knows nothing of what the readers accept, so it can't share a
+// mistake in their grammar.
 
-import bearings { Angle, Notation }
+import bearings { Angle, AngleInTenths, Bearing, Deflection, Notation }
 
 // The point may be a comma, the mark may come before it, and a whole part of 0 may be left off.
 fn ways_to_write(whole: Int, fraction: Str, mark: Str) -> List<Text> {
@@ -78,4 +79,39 @@ test "a fraction of a decimal unit is read at its true size, or refused" (whole:
   for text in ways_to_write(whole, hundredths.zero_pad(2), mark) {
     expect_true_or_refused(text, notation, (Int(whole) * 100 + hundredths) * unit)
   }
+}
+
+// Some field books pack their digits, and write 0°30' as 0030. The shortest packed form, such as
+// 130 for 1°30', can't be told from whole degrees.
+test "no angle that's packed into four digits or more is read, by any reader" {
+  degrees = each(0..360)
+  for minutes in 0..60 {
+    for seconds in ["", "00", "59"] {
+      for width in 1..=3 {
+        packed = "{degrees.zero_pad(width)}{minutes.zero_pad(2)}{seconds}"
+        if packed.size < 4 { continue }
+        for text in [packed, "{packed}°"] {
+          expect Angle.parse(text) fails _
+          expect Angle.parse_in(text, :south_azimuth) fails _
+          expect Angle.parse_tolerance(text) fails _
+          expect Bearing.parse("N {text} E") fails _
+          expect Deflection.parse("{text} R") fails _
+        }
+      }
+    }
+  }
+}
+
+test "a tolerance in one unit is read at its size with a mark, and refused without one" (
+  size: AngleInTenths,
+) {
+  (unit, marks) =
+    each((36_000, ["°", " degrees"]), (600, ["'", " minutes"]), (10, [`"`, " seconds"]))
+  count = size / unit
+  for mark in marks {
+    expect Angle.parse_tolerance("{count}{mark}").in_tenths() == count * unit
+  }
+
+  expect Angle.parse_tolerance("{size / 10}.{size % 10}\"").in_tenths() == size
+  expect Angle.parse_tolerance("{count}") fails :tolerance_without_mark
 }

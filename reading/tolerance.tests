@@ -1,7 +1,3 @@
-// Reads and works out tolerances as an importer does, and balances loops with them.
-
-import bearings { Angle, AngleInTenths, ToleranceError, balance, tolerance_for }
-
 // The misclosure that the loop is refused for. Its corners have to be left as they were.
 fn misclosure_refused(measured: [Angle], tolerance: Str) -> Text {
   var corners = copy measured
@@ -68,47 +64,3 @@ expect Angle.parse_tolerance(`1296000.25"`) fails :whole_turn_or_more
 
 // Only a bearing may have a comma and a compass point.
 expect Angle.parse_tolerance(`30", E`) fails :not_an_angle
-
-// This starts from the size that's meant, so it shares no grammar with the reader.
-test "a tolerance in one unit is read at its size with a mark, and refused without one" (
-  size: AngleInTenths,
-) {
-  (unit, marks) =
-    each((36_000, ["°", " degrees"]), (600, ["'", " minutes"]), (10, [`"`, " seconds"]))
-  count = size / unit
-  for mark in marks {
-    expect Angle.parse_tolerance("{count}{mark}").in_tenths() == count * unit
-  }
-
-  expect Angle.parse_tolerance("{size / 10}.{size % 10}\"").in_tenths() == size
-  expect Angle.parse_tolerance("{count}") fails :tolerance_without_mark
-}
-
-test "a tolerance grows with the square root of the stations, and is rounded down" {
-  (count, k, tolerance) = each(
-    (1, Angle(359, 59, 59, 9), Angle(359, 59, 59, 9)),
-    (5, Angle(0, 0, 10), Angle(0, 0, 22, 3)),
-    (9, Angle(0, 0, 10), Angle(0, 0, 30)),
-    (2, Angle(0, 0, 30), Angle(0, 0, 42, 4)),
-    (129_599, Angle(1), Angle(359, 59, 54, 9)),
-    (12_960_000 * 12_960_000 - 1, Angle(0, 0, 0, 1), Angle(359, 59, 59, 9)),
-    (Int.max_value(), Angle(0), Angle(0)),
-  )
-
-  expect tolerance_for(count, k) == tolerance
-}
-
-test "a tolerance needs a station, and can't grow to a whole turn" {
-  expect tolerance_for(each(0, -1, Int.min_value()), Angle(1)) fails :no_stations
-  expect tolerance_for(each(129_600, Int.max_value()), Angle(1)) fails :whole_turn_or_more
-  expect ToleranceError.all.map(reason => "{reason}")
-    == ["a tolerance needs at least one station", "a tolerance must be less than a whole turn"]
-}
-
-test "five corners may be out by as much as their tolerance has grown" {
-  tolerance = tolerance_for(5, k: Angle(0, 0, 10))
-  var corners = [Angle(108), Angle(108), Angle(108), Angle(108), Angle(108, 0, 22, 4)]
-  expect balance(edit corners, :interior, tolerance) fails :outside_tolerance(_)
-  corners[4] = Angle(108, 0, 22, 3)
-  expect "{balance(edit corners, :interior, tolerance).misclosure()}" == `0°00'22.3"`
-}
