@@ -119,7 +119,7 @@ On one x86-64 core, bench/main.stet measures about 2 ns for a sum (10 ns by coun
 ### Reading
 These are about text that's accepted. Which texts are accepted is only tested.
 
-- Each part of an angle, a bearing or a deflection is the number that was typed with that mark or in that place. None is carried, dropped or rounded. typed.stet says what that means.
+- Each part of an angle, a bearing or a deflection is the number that was typed with that mark or in that place. None is carried, dropped or rounded. reading/typed.stet says what that means.
 - A bearing has the quadrant that was typed. `Due North` and the like give the point that they name.
 - A deflection is less than 180°. Unless it's zero, it turns to the side that its text ends with.
 - A tolerance's first number has a mark. The tolerance is exactly as large as the parts that were typed, each in the unit of its mark or its place.
@@ -147,10 +147,10 @@ The first five rules are proved only for the numbers in the text and the marks s
 ## What's only tested, or checked as it runs
 
 - Which texts are accepted, and the reason that's given for refusing one. The proofs would allow a reader that refused good text, or that took `m` or `s` for a mark anywhere.
-  - tests/typing.tests compares angles, bearings and tolerances with a model, and deflections with angles. It tries every way of joining up to three numbers from a list of marks and separators, and generated entries with slips. It also checks that cutting an angle short never gives it a side.
-  - tests/fractions.tests checks that a fraction is read at its true size or refused, whether it has a point or a comma, before or after its mark.
-  - tests/packed.tests checks that angles whose digits are packed are refused.
-  - tests/plats.tests and tests/tolerance.tests have examples, and tolerances of generated sizes.
+  - reading/model.tests compares angles, bearings and tolerances with a model, and deflections with angles. It tries every way of joining up to three numbers from a list of marks and separators, and generated entries with slips. It also checks that cutting an angle short never gives it a side.
+  - reading/meaning.tests checks that a fraction is read at its true size or refused, whether it has a point or a comma, before or after its mark.
+  - It also checks that angles whose digits are packed are refused.
+  - Each reader has examples beside it in reading/.
   - For decimals, every whole number of each unit is read. The refusals are checked by examples, including a point with no digits after it.
 - That what's printed exactly is accepted again, and gives the same direction. test/every_angle.stet prints all 12,960,000 angles, and reads each back from every notation. Of the rounded forms, test/every_rounding.stet reads back every azimuth, and generated bearings are read back too. A corner that rounds up to 360°, or a deflection that rounds up to 180°, is refused if it's typed in.
 - How an `Overlap` is printed, and the messages of errors, apart from the one that gives a loop's misclosure. Each has an example.

@@ -52,12 +52,12 @@ fn main() {
 END
 }
 
-grep -v -e '^//' -e '^$' "$package/tests/public_calls.txt" >calls
+grep -v -e '^//' -e '^$' "$package/test_programs/public_calls.txt" >calls
 
 # A new public function has to be added to the list. `T.new` is called as `T`.
 for name in $(sed -nE 's/\.new\(/(/; s/^pub (simd |inline )?fn (\w+\.)?(\w+).*/\3/p' \
     $(grep -l '^part of bearings' "$package"/*.stet "$package"/*/*.stet)); do
-  grep -qw "$name" calls || { echo "tests/public_calls.txt doesn't call $name"; exit 1; }
+  grep -qw "$name" calls || { echo "test_programs/public_calls.txt doesn't call $name"; exit 1; }
 done
 
 program_with "$(cat calls)" | release

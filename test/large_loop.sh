@@ -1,5 +1,5 @@
 #!/bin/sh
-# Builds the check itself, so that it runs on optimized code.
+# Builds the check itself, since a .stet script in test/ would run without being optimized.
 set -e
-stet build tests/large_loop.stet -o tmp/large_loop
+stet build test_programs/large_loop.stet -o tmp/large_loop
 tmp/large_loop
