@@ -27,6 +27,7 @@ part reading/deflection
 part reading/tolerance
 part reading/notation
 part reading/typed
+part reading/proof_terms
 
 // An importer that says this too proves the guards again, and can only use the short claims. So a
 // size or an index that a guard needs has a claim of its own. test/importer.sh checks each call.

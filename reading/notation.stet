@@ -84,9 +84,3 @@ fn rounded_product(whole: Int, fraction: [u8], factor: Int) -> Int {
   rounds_up = first_place > 5 or (first_place == 5 and (has_more or down % 2 == 1))
   down + Int(rounds_up)
 }
-
-proof fn first_digit_leads(digits: [u8]) {
-  require digits.size > 0
-  claim value_of_digits(digits, 10)
-    == digit_of(digits[0]) * 10.power(digits.size - 1) + value_of_digits(digits[1..], 10)
-}
