@@ -21,6 +21,7 @@ part carry
 part rounded
 part reading/refusal
 part reading/scanner
+part reading/mark
 part reading/angle
 part reading/bearing
 part reading/deflection

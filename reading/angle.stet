@@ -1,4 +1,7 @@
-// Reads degrees, minutes and seconds as people write them.
+// Reads degrees, minutes and seconds as people write them. Each part is found, and then its size is
+// judged, before the next is looked at. So a text is refused for its first bad part.
+//
+// The steps are inline, since reading takes about a tenth more instructions if they're called.
 
 part of bearings
 
@@ -15,106 +18,118 @@ pub fn Angle.parse(text: Str) -> Angle fails ReadError {
   angle
 }
 
-// The marks that may follow a number. One that begins with another has to come before it.
-const unit_marks: [(Str, Column)] = [
-  ("°", :degrees),
-  ("''", :seconds),
-  ("'", :minutes),
-  ("\"", :seconds),
-  ("º", :degrees),
-  ("’’", :seconds),
-  ("’", :minutes),
-  ("”", :seconds),
-  ("′", :minutes),
-  ("\u{2033}", :seconds),
-  ("degrees", :degrees),
-  ("degree", :degrees),
-  ("deg.", :degrees),
-  ("deg", :degrees),
-  ("d", :degrees),
-  ("minutes", :minutes),
-  ("minute", :minutes),
-  ("min.", :minutes),
-  ("min", :minutes),
-  ("m", :minutes),
-  ("seconds", :seconds),
-  ("second", :seconds),
-  ("sec.", :seconds),
-  ("sec", :seconds),
-  ("s", :seconds),
-]
+// Reads as many parts as there are, and leaves whatever follows them.
+fn Scanner.angle(edit self) -> Angle fails ReadError {
+  claim if succeeds and has_no_more_parts(@rest) { is_typed_as(old @rest, result) }
+  claim (old @rest).ends_with(@rest)
 
-type Mark { spelling: Str, column: Column }
-
-// The letters m and s are only marks in a run such as 47d38m52s, so the S of N 45 SE isn't one.
-fn may_follow(spelling: Str, previous: Mark?) -> Bool {
-  match spelling {
-    "m" => previous?.spelling == "d"
-    "s" => previous?.spelling == "m"
-    else => true
-  }
+  first = @first_part()
+  @angle_from(first)
 }
 
-fn Scanner.angle(edit self) -> Angle fails ReadError {
-  claim if succeeds and from_first_digit(@rest).size == 0 and not is_at_stray_letter(@rest) {
-    is_typed_as(old @rest, result)
+// Reads the rest of the angle that begins with this part.
+inline fn Scanner.angle_from(edit self, first: Part) -> Angle fails ReadError {
+  claim if succeeds and has_no_more_parts(@rest) {
+    said_from(first, old @rest) == said_by(result) and not is_at_stray_letter(old @rest)
   }
 
   claim (old @rest).ends_with(@rest)
 
-  var degrees: Degrees = 0, minutes: Minutes = 0, seconds: Seconds = 0, tenths: Tenths = 0
-  var next = Column.degrees, may_skip = true, needs_mark = false
-  var mark: Mark? = none
-  for done in 0..3 {
-    invariant Int(next) <= Int(Column.degrees) - done and seconds == 0 and tenths == 0
-    invariant is_read_up_to(old @rest, @rest, next, degrees, minutes)
+  var part = first, angle = first.angle()
+  loop {
+    invariant is_read_up_to(first, old @rest, part, @rest, angle)
     invariant (old @rest).ends_with(@rest)
+    decreases Int(part.column)
 
-    number = @numeral()
-    mark = @unit_mark(previous: mark)
-    if needs_mark and mark is none { fail ReadError.not_an_angle }
+    part = @part_after(part) else return angle
+    angle = angle.plus(part.angle())
+  }
+}
 
-    // 47 deg.5 may mean 47.5°.
-    if mark is some(found) and found.spelling.ends_with(".") and @is_at_digit() {
-      fail ReadError.not_an_angle
-    }
+// One number of an angle. Its column is that of its mark, or else the one that comes next.
+type Part { number: Numeral, mark: Mark?, column: Column }
+  claim @column != :tenths
 
-    column = mark?.column else next
-    if Int(column) > Int(next) or (column != next and not may_skip) { fail ReadError.not_an_angle }
+inline fn Scanner.first_part(edit self) -> Part fails ReadError {
+  @part(after: none, place: :degrees)
+}
 
-    // 45.30 is 45°18' to some people, and 45°30' to a calculator, so only seconds have a fraction.
-    if column != :seconds and not number.fraction.is_empty() { fail ReadError.not_an_angle }
-
-    match column {
-      :degrees => {
-        degrees = number.whole_below(360) else fail ReadError.whole_turn_or_more
-
-        // 0030 is 0°30' to those who pack their digits.
-        if number.whole.size > 3 { fail ReadError.not_an_angle }
-        next = :minutes
-      }
-      :minutes => {
-        minutes = number.whole_below(60) else fail ReadError.sixty_minutes_or_more
-        next = :seconds
-      }
-      else => {
-        seconds = number.whole_below(60) else fail ReadError.sixty_seconds_or_more
-        tenths = number.exact_tenths() else fail ReadError.finer_than_a_tenth
-      }
-    }
-
-    if mark is not none and @accept_comma_before_point() { break }
-    if column == :seconds { break }
-
-    // In 12 15", the 12 could be degrees or minutes.
-    may_skip = mark is not none
-    separator = if mark is none { @separator_after_number() } else { @separator_after_mark() }
-    needs_mark = separator == :before_marked_number
-    @skip_blanks()
-    if separator == :missing and not @is_at_digit() { break }
+// Reads a separator and the next part, or returns none if the angle has ended.
+inline fn Scanner.part_after(edit self, previous: Part) -> Part? fails ReadError {
+  claim if succeeds and result is some(part) {
+    Int(part.column) < Int(previous.column)
+      and not is_at_stray_letter(old @rest)
+      and is_first_in(old @rest, column_after(previous.column), part, @rest)
   }
 
-  Angle(degrees, minutes, seconds, tenths)
+  claim if succeeds and result is none {
+    skips_to(old @rest, @rest) and (if is_at_stray_letter(old @rest) { @rest == old @rest })
+  }
+
+  claim (old @rest).ends_with(@rest)
+
+  if previous.column == :seconds { return none }
+  is_bare = previous.mark is none
+  separator = if is_bare { @separator_after_number() } else { @separator_after_mark() }
+  @skip_blanks()
+  if separator == :missing and not @is_at_digit() { return none }
+
+  place: Column = if previous.column == :degrees { :minutes } else { :seconds }
+  part = @part(after: previous.mark, place)
+  if separator == :before_marked_number and part.mark is none { fail ReadError.not_an_angle }
+  if Int(part.column) > Int(place) { fail ReadError.not_an_angle }
+
+  // Only a marked part may have a column left out after it. In 12 15", the 12 could be either.
+  if is_bare and part.column != place { fail ReadError.not_an_angle }
+  part
+}
+
+// Reads a number and any mark that it has.
+inline fn Scanner.part(edit self, after: Mark?, place: Column) -> Part fails ReadError {
+  proved require place != :tenths
+  claim if succeeds {
+    is_first_in(old @rest, place, result, @rest) and from_first_digit(old @rest) == old @rest
+  }
+
+  claim (old @rest).ends_with(@rest)
+
+  number = @numeral()
+  mark = @unit_mark(previous: after) else return Part { number, mark: none, column: place }
+
+  // 47 deg.5 may mean 47.5°.
+  if mark.spelling.ends_with(".") and @is_at_digit() { fail ReadError.not_an_angle }
+  Part { number, mark, column: mark.column }
+}
+
+// The angle of this part alone, if it fits its column.
+inline fn Part.angle(self) -> Angle fails ReadError {
+  claim if succeeds { @said() == said_by(result) }
+
+  match @column {
+    :degrees => {
+      degrees = @amount(below: 360, too_large: :whole_turn_or_more)
+
+      // 0030 is 0°30' to those who pack their digits.
+      if @number.whole.size > 3 { fail ReadError.not_an_angle }
+      Angle(degrees.whole)
+    }
+    :minutes => Angle(0, @amount(below: 60, too_large: :sixty_minutes_or_more).whole)
+    else => {
+      seconds = @amount(below: 60, too_large: :sixty_seconds_or_more)
+      Angle(0, 0, seconds.whole, seconds.tenths)
+    }
+  }
+}
+
+// How many of its unit a part has. Only seconds can have tenths.
+data Amount { whole: Int, tenths: Tenths }
+
+inline fn Part.amount(self, below: Int, too_large: ReadError) -> Amount fails ReadError {
+  // 45.30 is 45°18' to some people, and 45°30' to a calculator, so only seconds have a fraction.
+  if @column != :seconds and not @number.fraction.is_empty() { fail ReadError.not_an_angle }
+  whole = @number.whole_below(below) else fail too_large
+  tenths = @number.exact_tenths() else fail ReadError.finer_than_a_tenth
+  Amount { whole, tenths }
 }
 
 // What has to come after a separator.
@@ -137,20 +152,4 @@ fn Scanner.separator_after_mark(edit self) -> Separator {
   if has_comma and @is_at_digit() { return :before_marked_number }
   @skip_blanks()
   if @accept("and") { :before_marked_number } else if has_comma { :before_number } else { :missing }
-}
-
-fn Scanner.unit_mark(edit self, previous: Mark?) -> Mark? {
-  claim result?.column == column_marked(after_blanks(old @rest))
-    or (result is none and is_at_stray_letter(@rest))
-  claim (old @rest).ends_with(@rest)
-  claim from_first_digit(@rest) == from_first_digit(old @rest)
-
-  @skip_blanks()
-  initial = (try @rest.first()).lower_ascii()
-  for (spelling, column) in unit_marks {
-    if spelling[0] != initial { continue }
-    if may_follow(spelling, previous) and @accept(spelling) { return Mark { spelling, column } }
-  }
-
-  none
 }

@@ -11,7 +11,7 @@ pub fn Bearing.parse(text: Str) -> Bearing fails ReadError {
   var scanner = Scanner(text)
   if scanner.accept("due") { return scanner.cardinal_point() }
   from_north = scanner.is_first_of("north", "south")
-  angle = scanner.angle()
+  angle = scanner.angle_before_point()
   ending = scanner.rest
   toward_east = scanner.is_first_of("east", "west") catch _ { fail refusal_of(ending) }
   if not scanner.rest.is_empty() { fail refusal_of(ending) }
@@ -84,6 +84,25 @@ fn Scanner.accept_point(edit self, name: Str) -> Bool {
 
   @skip_blanks()
   true
+}
+
+// Reads an angle as Scanner.angle does, except that a comma after a mark may end it.
+fn Scanner.angle_before_point(edit self) -> Angle fails ReadError {
+  claim if succeeds and has_no_more_parts(@rest) { is_typed_as(old @rest, result) }
+  claim (old @rest).ends_with(@rest)
+
+  first = @first_part()
+  spec after_first = @rest
+  var part = first, angle = first.angle()
+  loop {
+    invariant is_read_up_to(first, after_first, part, @rest, angle)
+    invariant (old @rest).ends_with(@rest)
+    decreases Int(part.column)
+
+    if part.mark is not none and @accept_comma_before_point() { return angle }
+    part = @part_after(part) else return angle
+    angle = angle.plus(part.angle())
+  }
 }
 
 // Moves past the comma of "North 45 degrees, East", which has no number after it.

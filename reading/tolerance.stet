@@ -9,22 +9,17 @@ pub fn Angle.parse_tolerance(text: Str) -> Angle fails ReadError {
   claim never allocates
 
   var scanner = Scanner(text)
-  number = scanner.numeral()
-  mark = scanner.unit_mark(previous: none) else fail ReadError.tolerance_without_mark
-  if mark.column == :degrees or scanner.rest.any(byte => byte.is_digit()) {
-    return Angle.parse(text)
-  }
-
-  tolerance = number.carried(mark.column)
+  first = scanner.first_part()
+  if first.mark is none { fail ReadError.tolerance_without_mark }
+  is_carried = first.column != :degrees and not scanner.rest.any(byte => byte.is_digit())
+  tolerance = if is_carried { first.carried() } else { scanner.angle_from(first) }
   scanner.finish()
   tolerance
 }
 
 // The angle that's this many minutes or seconds, which may be more than their column holds.
-fn Numeral.carried(self, column: Column) -> Angle fails ReadError {
-  if column != :seconds and not @fraction.is_empty() { fail ReadError.not_an_angle }
-  unit = if column == :minutes { tenths_per_minute } else { tenths_per_second }
-  whole = @whole_below(tenths_per_turn / unit) else fail ReadError.whole_turn_or_more
-  tenths = @exact_tenths() else fail ReadError.finer_than_a_tenth
-  Angle.from_tenths(whole * unit + tenths)
+fn Part.carried(self) -> Angle fails ReadError {
+  unit = if @column == :minutes { tenths_per_minute } else { tenths_per_second }
+  amount = @amount(below: tenths_per_turn / unit, too_large: :whole_turn_or_more)
+  Angle.from_tenths(amount.whole * unit + amount.tenths)
 }
