@@ -2,12 +2,22 @@
 
 part of bearings
 
-pub table Quadrant | from: Str | toward: Str {
-  north_east       | "North"   | "East"
-  south_east       | "South"   | "East"
-  south_west       | "South"   | "West"
-  north_west       | "North"   | "West"
+// Printing and reading both take their spellings from here.
+table Point | word: Str | degrees: Degrees {
+  north     | "North"   | 0
+  east      | "East"    | 90
+  south     | "South"   | 180
+  west      | "West"    | 270
 }
+
+pub table Quadrant | from: Str        | toward: Str {
+  north_east       | Point.north.word | Point.east.word
+  south_east       | Point.south.word | Point.east.word
+  south_west       | Point.south.word | Point.west.word
+  north_west       | Point.north.word | Point.west.word
+}
+
+fn initial_of(word: Str) -> Str { word.first_chars(1) }
 
 pub type Bearing { pub readonly quadrant: Quadrant, pub readonly angle: Angle }
   claim @angle.in_tenths() <= 90 * tenths_per_degree

@@ -2,6 +2,9 @@
 
 part of bearings
 
+const north_or_south = [Point.north, Point.south]
+const east_or_west = [Point.east, Point.west]
+
 // Reads a bearing in letters or in words, with its angle in any form that Angle.parse reads. It
 // also reads Due North, Due East, Due South and Due West. A period may follow the last word.
 pub fn Bearing.parse(text: Str) -> Bearing fails ReadError {
@@ -9,40 +12,12 @@ pub fn Bearing.parse(text: Str) -> Bearing fails ReadError {
   claim never allocates
 
   var scanner = Scanner(text)
-  if scanner.accept("due") { return scanner.cardinal_point() }
-  from_north = scanner.is_first_of("north", "south")
+  if scanner.accept("due") { return Angle(scanner.due_point().degrees).bearing() }
+  from = scanner.opening_point()
   angle = scanner.angle_before_point()
-  ending = scanner.rest
-  toward_east = scanner.is_first_of("east", "west") catch _ { fail refusal_of(ending) }
-  if not scanner.rest.is_empty() { fail refusal_of(ending) }
-
-  // The ending is just a compass point, so the angle took in every number and mark.
-  prove not is_at_stray_letter(ending)
-  prove is_typed_as(trimmed(text.bytes), angle)
-  prove not ends_in_blank(ending)
-  Bearing.of(quadrant_of(from_north, toward_east), angle) else fail ReadError.past_ninety_degrees
-}
-
-// Reads all that follows "Due", which has to be a blank and then a compass point's whole name.
-fn Scanner.cardinal_point(edit self) -> Bearing fails ReadError {
-  claim if succeeds { is_cardinal_point(after_blanks(old @rest), result) }
-
-  size_with_blanks = @rest.size
-  @skip_blanks()
-  if @rest.size == size_with_blanks { fail ReadError.not_a_bearing }
-  word = @rest.strip_suffix(".") else @rest
-  for (name, degrees) in [("north", 0), ("east", 90), ("south", 180), ("west", 270)] {
-    if word.equals_no_case_ascii(name) { return Angle(degrees).bearing() }
-  }
-
-  fail ReadError.not_a_bearing
-}
-
-// Why what follows the angle isn't just a compass point. If it ends in one, the slip comes earlier.
-fn refusal_of(ending: [u8]) -> ReadError {
-  points = ["east", "east.", "e", "e.", "west", "west.", "w", "w."]
-  has_point = points.any(point => ending.last_items(point.size).equals_no_case_ascii(point))
-  if has_point { :not_an_angle } else { :not_a_bearing }
+  toward = scanner.closing_point()
+  quadrant = quadrant_of(from_north: from == :north, toward_east: toward == :east)
+  Bearing.of(quadrant, angle) else fail ReadError.past_ninety_degrees
 }
 
 table quadrant_of(from_north: Bool, toward_east: Bool) -> Quadrant {
@@ -52,39 +27,69 @@ table quadrant_of(from_north: Bool, toward_east: Bool) -> Quadrant {
   true  | false => :north_west
 }
 
-// Reads one of two compass points, and says whether it was the first.
-fn Scanner.is_first_of(edit self, first: Str, second: Str) -> Bool fails ReadError {
-  proved require is_word(first.bytes) and is_word(second.bytes)
+// Reads all that follows "Due", which has to be a blank and then a point's whole word.
+fn Scanner.due_point(edit self) -> Point fails ReadError {
   claim if succeeds {
-    skips_point(old @rest, @rest, if result { first.bytes } else { second.bytes })
+    is_cardinal_point(after_blanks(old @rest), Angle(result.degrees).bearing())
   }
 
-  if @accept_point(first) { return true }
-  if @accept_point(second) { return false }
+  size_with_blanks = @rest.size
+  @skip_blanks()
+  if @rest.size == size_with_blanks { fail ReadError.not_a_bearing }
+  ending = @ending()
+  for point in Point.all {
+    if ending.equals_no_case_ascii(point.word) { return point }
+  }
+
   fail ReadError.not_a_bearing
 }
 
-// Moves past a compass point's name, or its initial with or without a period. A period after the
-// name has to end the text.
-fn Scanner.accept_point(edit self, name: Str) -> Bool {
-  proved require is_word(name.bytes)
-  claim if result {
-    skips_point(old @rest, @rest, name.bytes)
-  } else {
-    @rest == after_blanks(old @rest) and from_first_digit(@rest) == from_first_digit(old @rest)
+// Reads north or south, as a word or an initial. A period straight after an initial belongs to it.
+fn Scanner.opening_point(edit self) -> Point fails ReadError {
+  claim if succeeds {
+    skips_to(old @rest, @rest)
+      and ((result == :north and begins(old @rest, "n"))
+        or (result == :south and begins(old @rest, "s")))
   }
 
-  @skip_blanks()
-  if @accept(name) {
-    if @rest.size == 1 { _ = @accept(".") }
-  } else {
-    if not @accept(name.first_chars(1)) { return false }
-    _ = @accept(".")
+  for point in north_or_south {
+    if not @accept(point.word) {
+      if not @accept(initial_of(point.word)) { continue }
+      _ = @accept(".")
+    }
+
+    @skip_blanks()
+    return point
   }
 
-  @skip_blanks()
-  true
+  fail ReadError.not_a_bearing
 }
+
+// Reads all that follows the angle, which has to be east or west, as a word or an initial.
+fn Scanner.closing_point(edit self) -> Point fails ReadError {
+  claim if succeeds {
+    has_no_more_parts(old @rest)
+      and ((result == :east and ends_in_point(old @rest, "east"))
+        or (result == :west and ends_in_point(old @rest, "west")))
+  }
+
+  @skip_blanks()
+  ending = @ending()
+  for point in east_or_west {
+    for spelling in [initial_of(point.word), point.word] {
+      if not ending.ends_with_no_case_ascii(spelling) { continue }
+
+      // Both compass points are there, so whatever is left over is a slip in the angle.
+      if ending.size > spelling.size { fail ReadError.not_an_angle }
+      return point
+    }
+  }
+
+  fail ReadError.not_a_bearing
+}
+
+// The rest of the bearing, without the one period that may end it.
+fn Scanner.ending(self) -> [u8] { @rest.strip_suffix(".") else @rest }
 
 // Reads an angle as Scanner.angle does, except that a comma after a mark may end it.
 fn Scanner.angle_before_point(edit self) -> Angle fails ReadError {
@@ -112,7 +117,8 @@ fn Scanner.accept_comma_before_point(edit self) -> Bool {
   var ahead = copy self
   if not ahead.accept(",") { return false }
   ahead.skip_blanks()
-  if ahead.rest.first() is not some('e' | 'E' | 'w' | 'W') { return false }
+  letter = ahead.rest.first() else return false
+  if not east_or_west.any(point => letter.upper_ascii() == point.word[0]) { return false }
   @rest = ahead.rest
   true
 }

@@ -11,14 +11,6 @@ spec fn skips_to(text: [u8], rest: [u8]) -> Bool {
   text.ends_with(rest) and from_first_digit(rest) == from_first_digit(text)
 }
 
-// Whether the text has this compass point and no number before its rest.
-spec fn skips_point(text: [u8], rest: [u8], name: [u8]) -> Bool {
-  name.size > 0
-    and skips_to(text, rest)
-    and begins(after_blanks(text), [name[0]])
-    and if rest.size == 0 and not ends_in_blank(text) { ends_in_point(text, name) }
-}
-
 // Whether a reader that stops here has left no number, and no mark of the last one.
 spec fn has_no_more_parts(rest: [u8]) -> Bool {
   from_first_digit(rest).size == 0 and not is_at_stray_letter(rest)
