@@ -7,6 +7,7 @@ part arithmetic
 part working
 part on_paper
 part quadrant
+part bearing_text
 part deflection
 part notation
 part arc

@@ -44,8 +44,7 @@ pub fn Bearing.text_to_nearest(self, precision: Precision) -> Text {
   claim result.bytes == between_initials(@quadrant, in_whole_marks(nearest, precision))
   claim has_no_sixty(result.bytes[..result.size - 2], precision)
 
-  angle = @angle.text_to_nearest(precision)
-  "{@quadrant.from.first_chars(1)} {angle} {@quadrant.toward.first_chars(1)}"
+  @quadrant.with_initials(@angle.text_to_nearest(precision))
 }
 
 // Prints as South 46 degrees 34 minutes 48 seconds East, or South 46 degrees 35 minutes East.
