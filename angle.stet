@@ -139,7 +139,7 @@ pub proof fn order_is_by_size(a: Angle, b: Angle) {
 Angle is Shown {
   fn text(self) -> Text {
     claim result.bytes == in_marks(@in_tenths())
-    claim ends_under_sixty(result.bytes)
+    claim has_no_sixty_in_marks(result.bytes)
 
     "{@degrees()}°{@sixtieths_text()}"
   }
@@ -148,7 +148,7 @@ Angle is Shown {
 // What's printed after the degrees.
 fn Angle.sixtieths_text(self) -> Text {
   claim result.bytes == sixtieths_in_marks(@in_tenths())
-  claim ends_under_sixty(result.bytes)
+  claim has_no_sixty_in_marks(result.bytes)
 
   "{@minutes().zero_pad(2)}'{@seconds().zero_pad(2)}.{@tenths()}\""
 }
@@ -163,15 +163,4 @@ spec fn sixtieths_in_marks(count: Int) -> [u8] {
   minutes = count / 600 % 60
   seconds = count / 10 % 60
   "{minutes / 10}{minutes % 10}'{seconds / 10}{seconds % 10}.{count % 10}\""
-}
-
-// Whether the text ends in MM'SS.T", where MM and SS each begin with a digit from 0 to 5.
-spec fn ends_under_sixty(text: [u8]) -> Bool {
-  at = text.size - 8
-  at >= 0
-    and text[at] is '0'..='5'
-    and text[at + 2] == '\''
-    and text[at + 3] is '0'..='5'
-    and text[at + 5] == '.'
-    and text[at + 7] == '"'
 }

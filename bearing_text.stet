@@ -6,7 +6,7 @@ part of bearings
 Bearing is Shown {
   fn text(self) -> Text {
     claim result.bytes == bearing_in_marks(self)
-    claim ends_under_sixty(result.bytes[..result.size - 2])
+    claim has_no_sixty_in_marks(result.bytes[..result.size - 2])
 
     @quadrant.with_initials(@angle.text())
   }
@@ -20,7 +20,7 @@ inline fn Quadrant.with_initials(self, angle: Str) -> Text {
 // Spells the bearing out as a deed does: South 46 degrees 34 minutes 47.8 seconds East.
 pub fn Bearing.in_words(self) -> Text {
   claim result.bytes == bearing_in_words(self)
-  claim not has_sixty_before(result.bytes, " m") and not has_sixty_before(result.bytes, ".")
+  claim has_no_sixty_in_words(result.bytes)
 
   degrees = @angle.degrees().with_noun("degree", "degrees")
   minutes = @angle.minutes().with_noun("minute", "minutes")
@@ -63,9 +63,4 @@ pub spec fn between_names(quadrant: Quadrant, angle: [u8]) -> [u8] {
 
 spec fn counted(n: Int, noun: [u8]) -> [u8] {
   "{n}" + noun + if n == 1 { "" } else { "s" }
-}
-
-// Whether two digits that make sixty or more come just before the mark.
-spec fn has_sixty_before(text: [u8], mark: [u8]) -> Bool {
-  any at in 2..text.size { appears_at(text, mark, at) and text[at - 2] is '6'..='9' }
 }

@@ -20,6 +20,7 @@ part balance
 part tolerance
 part carry
 part rounded
+part no_sixty
 part reading/refusal
 part reading/scanner
 part reading/mark

@@ -44,7 +44,7 @@ pub fn Deflection.hand(self) -> Hand {
 Deflection is Shown {
   fn text(self) -> Text {
     claim result.bytes == in_marks(@in_tenths.abs()) + if @in_tenths < 0 { " L" } else { " R" }
-    claim ends_under_sixty(result.bytes[..result.size - 2])
+    claim has_no_sixty_in_marks(result.bytes[..result.size - 2])
 
     "{@angle()} {if @hand() == :left { "L" } else { "R" }}"
   }

@@ -12,7 +12,7 @@ pub table Precision | tenths: Int {
 // so an angle just short of a whole turn prints as 360°00'00". See azimuth_text_to_nearest.
 pub fn Angle.text_to_nearest(self, precision: Precision) -> Text {
   claim result.bytes == in_whole_marks(rounded_to(@in_tenths(), precision), precision)
-  claim has_no_sixty(result.bytes, precision)
+  claim has_no_sixty_in_whole_marks(result.bytes, precision)
 
   Rounded(@in_tenths(), precision).marks()
 }
@@ -21,7 +21,7 @@ pub fn Angle.text_to_nearest(self, precision: Precision) -> Text {
 // an azimuth from south, call it on `reversed()`.
 pub fn Angle.azimuth_text_to_nearest(self, precision: Precision) -> Text {
   claim result.bytes == in_whole_marks(azimuth_rounded_to(self, precision), precision)
-  claim has_no_sixty(result.bytes, precision)
+  claim has_no_sixty_in_whole_marks(result.bytes, precision)
 
   var rounded = Rounded(@in_tenths(), precision)
   rounded.degrees %= 360
@@ -31,7 +31,7 @@ pub fn Angle.azimuth_text_to_nearest(self, precision: Precision) -> Text {
 // Prints as 540°00'11" or -19°21'. One that rounds to zero has no sign.
 pub fn Sweep.text_to_nearest(self, precision: Precision) -> Text {
   claim result.bytes == in_whole_marks(rounded_to(@in_tenths, precision), precision)
-  claim has_no_sixty(result.bytes, precision)
+  claim has_no_sixty_in_whole_marks(result.bytes, precision)
 
   rounded = Rounded(@in_tenths, precision)
   "{if rounded.is_negative { "-" } else { "" }}{rounded.marks()}"
@@ -42,7 +42,7 @@ pub fn Bearing.text_to_nearest(self, precision: Precision) -> Text {
   spec nearest = rounded_to(@angle.in_tenths(), precision)
 
   claim result.bytes == between_initials(@quadrant, in_whole_marks(nearest, precision))
-  claim has_no_sixty(result.bytes[..result.size - 2], precision)
+  claim has_no_sixty_in_whole_marks(result.bytes[..result.size - 2], precision)
 
   @quadrant.with_initials(@angle.text_to_nearest(precision))
 }
@@ -52,7 +52,7 @@ pub fn Bearing.in_words_to_nearest(self, precision: Precision) -> Text {
   spec nearest = rounded_to(@angle.in_tenths(), precision)
 
   claim result.bytes == between_names(@quadrant, in_whole_words(nearest, precision))
-  claim not has_sixty_before(result.bytes, " m") and not has_sixty_before(result.bytes, " s")
+  claim has_no_sixty_in_whole_words(result.bytes)
 
   "{@quadrant.from} {Rounded(@angle.in_tenths(), precision).words()} {@quadrant.toward}"
 }
@@ -63,7 +63,7 @@ pub fn Deflection.text_to_nearest(self, precision: Precision) -> Text {
 
   claim result.bytes
     == in_whole_marks(nearest.abs(), precision) + if nearest < 0 { " L" } else { " R" }
-  claim has_no_sixty(result.bytes[..result.size - 2], precision)
+  claim has_no_sixty_in_whole_marks(result.bytes[..result.size - 2], precision)
 
   rounded = Rounded(@in_tenths, precision)
   "{rounded.marks()} {if rounded.is_negative { "L" } else { "R" }}"
@@ -168,13 +168,4 @@ pub spec fn in_whole_words(count: Int, precision: Precision) -> [u8] {
       :second => " " + counted(count / 10 % 60, " second")
       :minute => ""
     }
-}
-
-// Whether the text ends in MM'SS" or MM', where MM and SS each begin with a digit from 0 to 5.
-spec fn has_no_sixty(text: [u8], precision: Precision) -> Bool {
-  at = text.size - if precision == :second { 6 } else { 3 }
-  at >= 0
-    and text[at] is '0'..='5'
-    and text[at + 2] == '\''
-    and if precision == :second { text[at + 3] is '0'..='5' and text[at + 5] == '"' }
 }

@@ -41,7 +41,7 @@ pub fn Sweep.wrapped(self) -> Angle {
 Sweep is Shown {
   fn text(self) -> Text {
     claim result.bytes == in_marks(@in_tenths)
-    claim ends_under_sixty(result.bytes)
+    claim has_no_sixty_in_marks(result.bytes)
 
     sign = if @in_tenths < 0 { "-" } else { "" }
     degrees = (@in_tenths / tenths_per_degree).abs()
