@@ -13,7 +13,7 @@ Bearing is Shown {
 }
 
 // Puts the initials around an angle's text, whether it's exact or rounded.
-inline fn Quadrant.with_initials(self, angle: Str) -> Text {
+fn Quadrant.with_initials(self, angle: Str) -> Text {
   "{initial_of(@from)} {angle} {initial_of(@toward)}"
 }
 

@@ -17,7 +17,7 @@ pub table Quadrant | from: Str        | toward: Str {
   north_west       | Point.north.word | Point.west.word
 }
 
-fn initial_of(word: Str) -> Str { word.first_chars(1) }
+fn initial_of(word: Str) -> Str { word.first_bytes(1) }
 
 pub type Bearing { pub readonly quadrant: Quadrant, pub readonly angle: Angle }
   claim @angle.in_tenths() <= 90 * tenths_per_degree
