@@ -13,6 +13,7 @@ pub const tenths_per_second = 10
 pub const tenths_per_minute = 60 * tenths_per_second
 pub const tenths_per_degree = 60 * tenths_per_minute
 pub const tenths_per_turn = 360 * tenths_per_degree
+const tenths_per_half_turn = tenths_per_turn / 2
 
 pub type Degrees = Int where 0 <= it < 360
 pub type Minutes = Int where 0 <= it < 60

@@ -101,7 +101,7 @@ pub fn Closing.of(corners: [Angle], side: Side) -> Closing fails LoopError {
     :exterior => corners.size + 2
   }
 
-  required = Sweep { in_tenths: half_turns * (tenths_per_turn / 2) }
+  required = Sweep { in_tenths: half_turns * tenths_per_half_turn }
   Closing { corner_count: corners.size, measured: Sweep.total(corners), required }
 }
 
@@ -251,6 +251,3 @@ pub spec fn error_in_angles(angles: [Angle], hand: Hand, start: Angle, end: Angl
 pub spec fn error_in_deflections(deflections: [Deflection], start: Angle, end: Angle) -> Int {
   short_way_around(direction_deflected(start, tenths_deflected(deflections)) - end.in_tenths())
 }
-
-// The same turn, as one of more than -180° and at most 180°.
-spec fn short_way_around(turn: Int) -> Int { 6_480_000 - (6_480_000 - turn).floor_mod(12_960_000) }

@@ -2,8 +2,6 @@
 
 part of bearings
 
-const tenths_per_half_turn = tenths_per_turn / 2
-
 // A turn of less than 180° to either side. One to the left is negative, so zero has just one form.
 pub type Deflection { pub readonly in_tenths: Int }
   claim -180 * tenths_per_degree < @in_tenths < 180 * tenths_per_degree

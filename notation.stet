@@ -53,19 +53,6 @@ pub spec fn in_decimal(count: Int, unit_tenths: Int, places: Int) -> [u8] {
   "{nearest / scale}." + zero_padded(nearest % scale, places)
 }
 
-// The whole number that's nearest to a fraction, or the even one if there's a tie.
-pub spec fn nearest_to(numerator: Int, denominator: Int) -> Int {
-  require denominator > 0
-
-  down = numerator.floor_div(denominator)
-  twice_left = 2 * numerator.floor_mod(denominator)
-  if twice_left < denominator or (twice_left == denominator and down % 2 == 0) {
-    down
-  } else {
-    down + 1
-  }
-}
-
 fn decimal_text(angle: Angle, unit: Unit) -> Text {
   scale = 10.pow(unit.places)
   rounded = (angle.in_tenths() * unit.per_turn * scale + tenths_per_turn / 2) / tenths_per_turn

@@ -70,15 +70,6 @@ spec fn carries_into(operation: Operation, top: Int, bottom: Int, column: Column
 
 spec fn digit_in(count: Int, column: Column) -> Int { count / unit_of(column) % radix_of(column) }
 
-spec fn unit_of(column: Column) -> Int {
-  match column {
-    :tenths => 1
-    :seconds => 10
-    :minutes => 600
-    :degrees => 36_000
-  }
-}
-
 spec fn radix_of(column: Column) -> Int {
   match column {
     :tenths => 10
