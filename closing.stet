@@ -71,11 +71,8 @@ pub proof fn corrections_close_the_loop(closing: Closing) {
 proof fn first_corrections(closing: Closing, count: Int) {
   require 0 <= count <= closing.corner_count
 
-  spec shares = Shares(closing)
-  spec larger_count = min(count, shares.larger_count)
-
   claim range_list(0, count).sum(corner => closing.correction(corner).in_tenths)
-    == larger_count * shares.larger.in_tenths + (count - larger_count) * shares.smaller.in_tenths
+    == Shares(closing).total_of_first(count)
 
   if count > 0 { first_corrections(closing, count - 1) }
 }

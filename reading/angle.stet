@@ -77,14 +77,15 @@ inline fn Scanner.part_after(edit self, previous: Part) -> Part? fails ReadError
   place: Column = if previous.column == :degrees { :minutes } else { :seconds }
   part = @part(after: previous.mark, place)
   if separator == :before_marked_number and part.mark is none { fail ReadError.not_an_angle }
-  if Int(part.column) > Int(place) { fail ReadError.not_an_angle }
 
-  // Only a marked part may have a column left out after it. In 12 15", the 12 could be either.
+  // The parts go from large to small. A column may be left out only after a mark, since in 12 15"
+  // the 12 could be degrees or minutes.
+  if Int(part.column) > Int(place) { fail ReadError.not_an_angle }
   if is_bare and part.column != place { fail ReadError.not_an_angle }
   part
 }
 
-// Reads a number and any mark that it has.
+// Reads a number and any mark that it has. Without one, it goes in the column `place`.
 inline fn Scanner.part(edit self, after: Mark?, place: Column) -> Part fails ReadError {
   proved require place != :tenths
   claim if succeeds {

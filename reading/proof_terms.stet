@@ -79,7 +79,8 @@ spec fn is_first_in(text: [u8], next: Column, part: Part, rest: [u8]) -> Bool {
     or said_in(text, next) == said_from(part, rest)
 }
 
-// Whether the angle has every part from the first to the latest, each of which has its rest.
+// Whether the angle is the sum of the parts from the first to the latest. `text` is what followed
+// the first, and `rest` is what follows the latest.
 spec fn is_read_up_to(first: Part, text: [u8], latest: Part, rest: [u8], angle: Angle) -> Bool {
   (latest.column != :degrees or angle.minutes() == 0)
     and (latest.column == :seconds or (angle.seconds() == 0 and angle.tenths() == 0))
