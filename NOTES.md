@@ -68,5 +68,4 @@ None.
 
 ### Carrying
 - Angles needn't be balanced to be carried. Carrying a traverse with no stations gives no directions.
-- A loop's first leg runs from its first corner to its second. Its check is that leg again, carried through the first corner.
 - Interior corners walked counterclockwise, and exterior ones walked clockwise, are angles to the right. The others are angles to the left.

@@ -119,3 +119,15 @@ expect_output <<'END'
 [89°59'58.0", 270°00'02.0"]
 45°00'00.0"
 END
+
+# README.md's first program has to print what the block after it shows.
+first_block() {
+  awk -v fence='```' -v kind="$1" '
+    is_inside && $0 == fence { exit }
+    is_inside { print }
+    $0 == fence kind { is_inside = 1 }
+  ' "$package/README.md"
+}
+
+first_block stet | release
+first_block text | expect_output
